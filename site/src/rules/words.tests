@@ -1,0 +1,27 @@
+test "no word of either list is dropped, repeated or out of order" {
+  expect listed.size == five_letters.words().list().size
+  expect listed.size > 4000 and short_words.size > 600
+  for i in 1..listed.size { expect listed[i - 1] < listed[i] }
+  for i in 1..short_words.size { expect short_words[i - 1] < short_words[i] }
+}
+
+test "the uprights that count as words are exactly those on the list" {
+  var found = List<Text>()
+  for top in letters {
+    for middle in letters {
+      for bottom in letters {
+        upright = Upright { top, middle, bottom }
+        if upright.is_word() { found.push(upright.text()) }
+      }
+    }
+  }
+
+  expect found == short_words
+}
+
+test "a lifting letter goes in front of the top two" {
+  ate = Upright { top: 'A', middle: 'T', bottom: 'E' }
+  made = ate.lifting_letters().map(letter => ate.under(letter).text())
+  expect made.join(" ") == "BAT CAT EAT FAT HAT MAT OAT PAT RAT SAT TAT VAT"
+  expect Upright { top: 'Q', middle: 'Z', bottom: 'A' }.lifting_letters().is_empty()
+}
