@@ -1,0 +1,97 @@
+// The island, and what one week does to it.
+import ./floor { Column, Floor, Huts, columns, next_buoyancy, slide }
+import ./words { Upright, Word, word_size }
+
+pub const layer_count = 3
+const starting_buoyancy = 6
+
+// The newest layer comes first, which is the order that a column is read in.
+pub type Layers = [Word; layer_count]
+
+// All that can be seen of the island in one week.
+pub data Raft { layers: Layers, floor: Floor, huts: Huts } where huts[0] < huts[1] < huts[2]
+
+pub fn Raft.new(layers: Layers) -> Raft {
+  Raft { layers, floor: [starting_buoyancy; word_size], huts: [0, 2, 4] }
+}
+
+pub fn Raft.upright(self, column: Column) -> Upright {
+  Upright { top: @layers[0][column], middle: @layers[1][column], bottom: @layers[2][column] }
+}
+
+pub fn Raft.is_dry(self) -> Bool {
+  claim result == not any hut in @huts { @floor[hut] == 0 }
+
+  @huts.all(hut => @floor[hut] > 0)
+}
+
+// The raft a week from now, if `word` is laid on it. Forecasts and hints use this too.
+pub fn Raft.after(self, word: Word) -> Raft {
+  claim result.layers == [word, @layers[0], @layers[1]]
+  claim every column: Column {
+    result.floor[column] == next_buoyancy(@floor[column], result.upright(column))
+  }
+
+  claim result.huts == slide(@huts, result.floor)
+
+  var settled = @floor
+  for column in columns {
+    settled[column] = next_buoyancy(@floor[column], @upright(column).under(word[column]))
+  }
+
+  Raft { layers: [word, @layers[0], @layers[1]], floor: settled, huts: slide(@huts, settled) }
+}
+
+// Nothing else on the island matters to a column: not its neighbors, the huts or where it is.
+pub proof fn columns_are_independent(a: Raft, b: Raft, x: Word, y: Word, i: Column, j: Column) {
+  require a.floor[i] == b.floor[j] and a.after(x).upright(i) == b.after(y).upright(j)
+  claim a.after(x).floor[i] == b.after(y).floor[j]
+}
+
+pub type Refusal = flooded | unlisted | used
+
+// `used` has every word that has been a layer, oldest first. `dry_weeks` is the score.
+pub type Island {
+  pub readonly raft: Raft,
+  pub readonly used: List<Word>,
+  pub readonly dry_weeks: Int,
+}
+  // A word that has been used never returns.
+  claim every later in 0..@used.size {
+    every earlier in 0..later { @used[earlier] != @used[later] }
+  }
+  // Just the newest three survive.
+  claim @used.size >= 3
+  claim every depth in 0..3 { @raft.layers[depth] == @used[@used.size - 1 - depth] }
+  // Each word that the player laid has scored, apart from one that flooded a hut.
+  claim @dry_weeks == @used.size - 3 - (if @raft.is_dry() { 0 } else { 1 })
+
+// Returns none if two of the layers are the same.
+pub fn Island.start(layers: Layers) -> Island? {
+  [top, middle, bottom] = layers
+  if top == middle or top == bottom or middle == bottom { return none }
+  Island { raft: Raft(layers), used: [bottom, middle, top], dry_weeks: 0 }
+}
+
+pub fn Island.refusal(self, word: Word) -> Refusal? {
+  if not @raft.is_dry() { return :flooded }
+  if not words.listed.has(word) { return :unlisted }
+  if @used.has(word) { return :used }
+  none
+}
+
+pub fn Island.lay(edit self, word: Word) {
+  claim succeeds == (old @raft.is_dry() and words.listed.has(word) and not old @used.has(word))
+  claim if fails { identical(self, old self) }
+  claim if succeeds {
+    @used == old @used + [word] and @raft == (old @raft).after(word)
+  }
+
+  // Nobody loses a week that they've scored.
+  claim @dry_weeks >= old @dry_weeks
+
+  if @refusal(word) is some(reason) { fail reason }
+  @raft = @raft.after(word)
+  @used.push(word)
+  if @raft.is_dry() { @dry_weeks += 1 }
+}
