@@ -1,0 +1,78 @@
+// Which column is in most danger, and which word would help it.
+import ./floor { Column, columns, full_buoyancy }
+import ./island { Island, Raft }
+import ./words { Word }
+
+pub data Hint { word: Word, column: Column }
+
+// The lower this is, the greater the danger. A hut breaks a tie between two columns.
+fn safety(raft: Raft, column: Column) -> Int {
+  2 * raft.floor[column] + (if raft.huts.has(column) { 0 } else { 1 })
+}
+
+pub fn most_endangered(raft: Raft) -> Column {
+  claim every other: Column { raft.floor[result] <= raft.floor[other] }
+  claim every hut in raft.huts {
+    raft.floor[result] < raft.floor[hut] or raft.huts.has(result)
+  }
+
+  columns.min_by(column => safety(raft, column)) else panic("a raft has columns")
+}
+
+spec fn is_answer(island: Island, word: Word, column: Column) -> Bool {
+  not island.used.has(word) and island.raft.after(word).upright(column).is_word()
+}
+
+// Names a word of `choices` for the most endangered column. If that has none, it goes on to the
+// other columns in order of danger.
+pub fn find(island: Island, choices: [Word]) -> Hint? {
+  spec worst = most_endangered(island.raft)
+  claim if (any word in choices { is_answer(island, word, worst) }) {
+    result is some(hint) and hint.column == worst
+  }
+
+  claim if result is some(hint) {
+    choices.has(hint.word) and is_answer(island, hint.word, hint.column)
+  }
+
+  first = most_endangered(island.raft)
+  if best_word(island, choices, first) is some(word) { return Hint { word, column: first } }
+  for column in columns.sorted_by(other => safety(island.raft, other)) {
+    if best_word(island, choices, column) is some(word) { return Hint { word, column } }
+  }
+
+  none
+}
+
+fn best_word(island: Island, choices: [Word], column: Column) -> Word? {
+  claim (result is none) == not any word in choices { is_answer(island, word, column) }
+  claim if result is some(word) { choices.has(word) and is_answer(island, word, column) }
+
+  // A hint never floods a hut if another answer would keep everyone dry.
+  claim if result is some(word) and not island.raft.after(word).is_dry() {
+    not any other in choices {
+      is_answer(island, other, column) and island.raft.after(other).is_dry()
+    }
+  }
+
+  answers =
+    choices.filter(word => supports(island.raft, word, column) and not island.used.has(word))
+  safe = answers.filter(word => island.raft.after(word).is_dry())
+  candidates = if safe.is_empty() { answers } else { safe }
+  candidates.min_by(word => worry(island.raft.after(word)))
+}
+
+fn supports(raft: Raft, word: Word, column: Column) -> Bool {
+  claim result == raft.after(word).upright(column).is_word()
+
+  raft.upright(column).under(word[column]).is_word()
+}
+
+// A rough measure for choosing between answers. One very soggy column is worse than several damp
+// ones, and a column that no letter can lift next week is as good as lower already.
+fn worry(raft: Raft) -> Int {
+  columns.sum(column => {
+    is_stuck = raft.upright(column).lifting_letters().is_empty()
+    (full_buoyancy - raft.floor[column] + (if is_stuck { 2 } else { 0 })).pow(2)
+  })
+}
