@@ -24,7 +24,7 @@ test "a hint moves on to another column when the worst can't be helped" {
 test "hints agree with laying every word in turn" (picks: [u16; 4], offset: u8) {
   var island = sample()
   for pick in picks {
-    island.lay(listed[pick % listed.size]) catch _ { continue }
+    island.lay(listed[pick % listed.size], listed) catch _ { continue }
   }
 
   choices = List.filled_by(60, i => listed[i * 67 + offset])
@@ -40,6 +40,6 @@ test "hints agree with laying every word in turn" (picks: [u16; 4], offset: u8) 
 }
 
 fn lifts(take island: Island, word: Word, column: Column) -> Bool {
-  island.lay(word) catch _ { return false }
+  island.lay(word, listed) catch _ { return false }
   island.raft.upright(column).is_word()
 }

@@ -73,15 +73,15 @@ pub fn Island.start(layers: Layers) -> Island? {
   Island { raft: Raft(layers), used: [bottom, middle, top], dry_weeks: 0 }
 }
 
-pub fn Island.refusal(self, word: Word) -> Refusal? {
+pub fn Island.refusal(self, word: Word, listed: [Word]) -> Refusal? {
   if not @raft.is_dry() { return :flooded }
-  if not words.listed.has(word) { return :unlisted }
+  if not listed.has(word) { return :unlisted }
   if @used.has(word) { return :used }
   none
 }
 
-pub fn Island.lay(edit self, word: Word) {
-  claim succeeds == (old @raft.is_dry() and words.listed.has(word) and not old @used.has(word))
+pub fn Island.lay(edit self, word: Word, listed: [Word]) {
+  claim succeeds == (old @raft.is_dry() and listed.has(word) and not old @used.has(word))
   claim if fails { identical(self, old self) }
   claim if succeeds {
     @used == old @used + [word] and @raft == (old @raft).after(word)
@@ -90,7 +90,7 @@ pub fn Island.lay(edit self, word: Word) {
   // Nobody loses a week that they've scored.
   claim @dry_weeks >= old @dry_weeks
 
-  if @refusal(word) is some(reason) { fail reason }
+  if @refusal(word, listed) is some(reason) { fail reason }
   @raft = @raft.after(word)
   @used.push(word)
   if @raft.is_dry() { @dry_weeks += 1 }

@@ -1,10 +1,12 @@
+import ./words { listed }
+
 fn sample() -> Island {
   Island.start(["ABOUT", "TENSE", "ETHER"]) else panic("a repeated layer")
 }
 
 test "a new layer pushes out the oldest, and the columns are read downward" {
   var island = sample()
-  island.lay("CABBY")
+  island.lay("CABBY", listed)
   expect island.raft.layers == ["CABBY", "ABOUT", "TENSE"]
   expect columns.map(column => island.raft.upright(column).text()).join(" ")
     == "CAT ABE BON BUS YTE"
@@ -15,19 +17,19 @@ test "a new layer pushes out the oldest, and the columns are read downward" {
 
 test "a word can't return, even after it has rotted" {
   var island = sample()
-  island.lay("CABBY")
-  expect island.lay("CABBY") fails Refusal.used
-  expect island.lay("ETHER") fails Refusal.used
-  expect island.lay("ZZZZZ") fails Refusal.unlisted
+  island.lay("CABBY", listed)
+  expect island.lay("CABBY", listed) fails Refusal.used
+  expect island.lay("ETHER", listed) fails Refusal.used
+  expect island.lay("ZZZZZ", listed) fails Refusal.unlisted
   expect Island.start(["ABOUT", "TENSE", "ABOUT"]) is none
 }
 
 test "the week that floods a hut doesn't score, and is the last" {
   var island = sample()
   doomed: List<Word> = ["FIZZY", "DIZZY", "FUZZY", "JAZZY", "TIZZY", "PIZZA"]
-  for word in doomed { island.lay(word) }
+  for word in doomed { island.lay(word, listed) }
   expect not island.raft.is_dry() and island.dry_weeks == 5
-  expect island.lay("REEDS") fails Refusal.flooded
+  expect island.lay("REEDS", listed) fails Refusal.flooded
 }
 
 test "a column can go under while nobody lives on it" {
