@@ -79,3 +79,66 @@ body { margin: 0; background: var(--lake); color: var(--foam) }
 @media (prefers-reduced-motion: reduce) {
   .scene * { animation: none !important; transition: none !important }
 }
+
+/* The masthead */
+.masthead {
+  display: flex;
+  flex-wrap: wrap;
+  align-items: center;
+  justify-content: space-between;
+  gap: .4rem 1.5rem;
+  padding: .8rem max(1rem, 50vw - 32rem) .3rem;
+  background: var(--sky);
+}
+.masthead hgroup { flex: 1 1 19rem }
+.masthead :is(h1, hgroup p, dt, dd) { margin: 0; color: var(--ink) }
+.masthead h1 { font-size: 1.7rem; line-height: 1.1 }
+.scores { display: flex; gap: 1.1rem; margin: 0; text-align: center }
+.scores dt { font-size: .75rem }
+.scores dd { font: 700 1.6rem/1.1 var(--font-heading) }
+#board, main { outline: none }
+
+/* The keyboard. Its background begins with the color of the water above it. */
+.below { padding: 0 .5rem 2rem; background: linear-gradient(#12445a, var(--lake) 12rem) }
+.below > section { max-width: 36rem; margin: 0 auto; text-align: center }
+.messages { display: grid; align-content: center; min-height: 3.2rem }
+.messages p { margin: 0; font-size: 1rem }
+.trouble { color: var(--coral) }
+.advice { color: var(--reed) }
+.keys, .actions { display: flex; justify-content: center; gap: 5px; margin-top: 5px }
+.actions { flex-wrap: wrap; gap: .5rem; margin-top: .8rem }
+.actions button { min-height: 2.7rem; padding-inline: 1.1rem }
+.actions button:not(.primary) { background: var(--shallows); color: var(--foam) }
+.actions .primary { background: var(--reed); color: var(--ink) }
+.key {
+  display: grid;
+  place-items: center;
+  width: calc(10% - 4.5px);
+  height: 2.8rem;
+  border-radius: 8px;
+  background: #2c647a;
+  color: var(--foam);
+  font-size: 1.1rem;
+  font-weight: 700;
+  touch-action: manipulation;
+}
+.key:hover { filter: brightness(1.15) }
+.key.erase { width: 15% }
+.key.lifts { background: var(--leaf); color: var(--ink); box-shadow: inset 0 -4px #6da440 }
+.key.dead-end { background: #17475b; color: #7fa3b1 }
+
+/* The menu, the ending and the logbook */
+.tools { display: flex; gap: .4rem }
+.tools button { background: #ffffff80; border-color: #22302f40; color: var(--ink) }
+dialog { background: var(--lake); color: var(--foam) }
+.rules { display: grid; gap: .4rem; padding-left: 1.3rem }
+.ending { padding-top: 1.2rem }
+.ending h2 { margin-bottom: .4rem; font-size: 1.9rem; color: var(--reed) }
+.logbook { padding-top: 2rem; color: var(--mist) }
+.logbook ol { margin: .6rem 0 0; padding: 0 }
+.logbook li { display: grid; grid-template-columns: 1fr auto 1fr; align-items: center; gap: .8rem; margin: 3px 0 }
+.when { text-align: right }
+.harvest { text-align: left; font-size: .85rem }
+.tiles { display: flex; gap: 2px }
+.tiles b { width: 1.9rem; border-radius: 6px; background: #c9ab74; color: var(--ink); line-height: 1.7rem }
+.tiles .made { background: var(--leaf) }

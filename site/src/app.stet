@@ -1,10 +1,47 @@
-import ./rules/game { Game }
+import widgets/toasts
+import ./controls { Controls }
+import ./logbook { Ending, Logbook }
+import ./menu { Menu }
+import ./rules/words { Letter }
 import ./scene { Scene }
+import ./session
+
+fn press(event: KeyEvent) {
+  if event.ctrl or event.meta or event.alt { return }
+  match event.key {
+    "Enter" => session.lay()
+    "Backspace" => session.erase()
+    "Escape" => session.clear()
+    else => {
+      if event.key.size != 1 { return }
+      letter = Letter.of(event.key.upper_ascii()[0]) else return
+      session.add_letter(letter)
+      Window.focus("board")
+    }
+  }
+
+  event.prevent_default()
+}
 
 view Page() {
-  <main>
-    if Game.open("The first island", 1).replay() is some(home) {
-      <Scene home={home} draft={[]} forecast={none}/>
-    }
+  <main class="dark" on.keydown={press(event)}>
+    // Enter on a button presses that button, and mustn't lay a word too.
+    <header class="masthead" on.keydown.enter={event.stop_propagation()}>
+      <hgroup><h1>"A Fresh Floor of Reeds"</h1><p>{session.playing.title}</p></hgroup>
+      <dl class="scores">
+        <div><dt>"Weeks dry"</dt><dd>"{session.home.dry_weeks}"</dd></div>
+        <div><dt>"Best"</dt><dd>"{session.progress.best}"</dd></div>
+        <div><dt>"Best unaided"</dt><dd>"{session.progress.best_unaided}"</dd></div>
+      </dl>
+      <Menu/>
+    </header>
+    <div id="board" tabindex="-1">
+      <Scene home={session.home} draft={session.draft} forecast={session.forecast}/>
+    </div>
+    <div class="below" on.keydown.enter={event.stop_propagation()}>
+      if session.home.raft.is_dry() { <Controls/> } else { <Ending/> }
+      <Logbook/>
+      <toasts.ToastList/>
+    </div>
   </main>
 }

@@ -1,6 +1,129 @@
-import test_tabs { css, open_tab }
+import test_tabs { BrowserTab, css, open_tab }
 
-test "the island has three layers and three huts" with test_tabs {
+with test_tabs
+
+// Opens the page on ABOUT over TENSE over ETHER.
+fn open_sample() -> BrowserTab {
   tab = open_tab("/")
-  expect tab.count(css(".layer")) == 15 and tab.count(css(".hut")) == 3
+  tab.store(:local, "reeds", `{"current":{"title":"Sample","laid":["ETHER","TENSE","ABOUT"]}}`)
+  tab.reload()
+  tab
+}
+
+fn spell(tab: BrowserTab, word: Str) {
+  for letter in word.chars { tab.press("{letter}") }
+}
+
+fn play(tab: BrowserTab, line: Str) {
+  for word in line.words() {
+    spell(tab, word)
+    tab.press("enter")
+  }
+}
+
+fn shown(tab: BrowserTab, selector: Str) -> Text { tab.texts(css(selector)).join("|") }
+
+test "a word is forecast, and then laid as forecast" {
+  tab = open_sample()
+  expect tab.texts(css(".outlook"))[0] == "12 words"
+  expect shown(tab, ".pattern") == "_AT|_BE|_ON|_US|_TE"
+  spell(tab, "cabbyx")
+  expect shown(tab, ".outlook") == "CAT → 8|ABE → 5|BON → 5|BUS → 8|YTE → 5"
+  expect shown(tab, ".message") == "CABBY makes CAT, BUS. Everyone stays dry."
+  expect shown(tab, ".heading") == "→"
+  tab.press("enter")
+  expect tab.texts(css(".layer text")).join("") == "CATABEBONBUSYTE"
+  expect tab.texts(css(".lifted .layer text")).join("") == "CATBUS"
+  expect shown(tab, ".gauge text") == "8|5|5|8|5" and tab.count(css(".pip.filled")) == 31
+  expect shown(tab, ".scores dd") == "1|1|1"
+}
+
+test "the keys show which letters lift, and which lead nowhere" {
+  tab = open_sample()
+  expect shown(tab, ".lifts") == "E|R|T|O|P|S|F|H|C|V|B|M"
+  tab.click("Q")
+  expect tab.count(css(".dead-end")) == 25
+  tab.click("Z")
+  expect shown(tab, ".message") == "No unused word starts with QZ."
+  tab.click("Erase")
+  expect shown(tab, ".typed .bundle text") == "Q"
+}
+
+test "short, unknown and used words are refused" {
+  tab = open_sample()
+  play(tab, "cab")
+  expect shown(tab, ".message") == "A layer needs five letters."
+  play(tab, "zz")
+  expect shown(tab, ".message") == "CABZZ isn't in the word list."
+  tab.press("escape")
+  play(tab, "cabby ether")
+  expect shown(tab, ".message") == "ETHER has been used, and can't return."
+  expect shown(tab, ".scores dd") == "1|1|1"
+}
+
+test "a hint lifts the most endangered column, and ends the unaided run" {
+  tab = open_sample()
+  tab.click("Hint")
+  expect shown(tab, ".advice").ends_with("lifts column 1, the most endangered.")
+  tab.press("enter")
+  expect tab.texts(css(".gauge text"))[0] == "8" and tab.count(css(".advice")) == 0
+  expect shown(tab, ".scores dd") == "1|1|0"
+}
+
+test "two tabs share one game, which outlasts a reload" {
+  tab = open_sample()
+  other = open_tab("/")
+  spell(other, "cabby")
+  play(tab, "cabby")
+  other.press("enter")
+  expect shown(other, ".message") == "CABBY has been used, and can't return."
+  tab.reload()
+  expect shown(tab, ".gauge text") == "8|5|5|8|5"
+}
+
+test "a damaged game gives way to today's island" {
+  tab = open_tab("/")
+  tab.store(:local, "reeds", `{"current":{"title":"Bad","laid":["ETHER"]},"best":4}`)
+  tab.reload()
+  expect shown(tab, "hgroup p").starts_with("Island of") and shown(tab, ".scores dd") == "0|4|0"
+}
+
+test "a flood is warned of, ends the game, and leaves a result to share" {
+  tab = open_sample()
+  play(tab, "fizzy dizzy fuzzy jazzy tizzy")
+  spell(tab, "pizza")
+  expect shown(tab, ".message") == "PIZZA makes no words. A hut would flood!"
+  tab.click("Lay the reeds")
+  play(tab, "reeds")
+  expect shown(tab, ".ending h2") == "5 weeks dry, with 0 hints"
+  expect tab.count(css(".logbook li")) == 6
+  tab.click("Copy result")
+  expect tab.is_visible("Copied.")
+  tab.click("Build another island")
+  expect shown(tab, ".scores dd") == "0|5|5"
+}
+
+test "the logbook lists the newest week first" {
+  tab = open_sample()
+  play(tab, "cabby fizzy")
+  expect shown(tab, ".when") == "Week 2|Week 1"
+  expect shown(tab, ".harvest") == "no words|CAT, BUS" and shown(tab, ".made") == "C|B"
+}
+
+test "leaving an island asks first, and today's island is always the same" {
+  tab = open_tab("/")
+  opening = shown(tab, ".layer text")
+  play(tab, "fizzy")
+  spell(tab, "re")
+  tab.click("New island")
+  tab.click("Stay here")
+  expect shown(tab, ".scores dd") == "1|1|1" and tab.count(css(".typed")) == 2
+  tab.click("New island")
+  tab.click("Today's island")
+  expect shown(tab, ".layer text") == opening and tab.count(css(".typed")) == 0
+}
+
+test "random use never breaks the page" {
+  set_time_limit(120s)
+  open_tab("/").run_random_steps(60)
 }

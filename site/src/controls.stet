@@ -1,0 +1,110 @@
+// The keyboard, and the lines above it that say what a word would do.
+import icons { Icon }
+import ./rules/floor { Column, columns }
+import ./rules/hint { most_endangered }
+import ./rules/island { Raft }
+import ./rules/words { Letter }
+import ./session
+
+const key_rows: List<Text> = ["QWERTYUIOP", "ASDFGHJKL", "ZXCVBNM"]
+
+live would_flood = session.forecast is some(next) and not next.is_dry()
+
+// The letters that carry what's been typed on toward an unused word.
+live next_letters = Set.of(
+  session.completions
+    .filter(word => word.size > session.draft.size)
+    .map(word => word[session.draft.size])
+)
+
+pub fn words_made(raft: Raft) -> Text {
+  made = columns.map(column => raft.upright(column)).filter(upright => upright.is_word())
+  if made.is_empty() { return "no words" }
+  made.map(upright => upright.text()).join(", ")
+}
+
+fn message() -> Text {
+  if session.was_too_short { return "A layer needs five letters." }
+  if session.refusal == :used { return "{session.typed} has been used, and can't return." }
+  if session.refusal == :unlisted { return "{session.typed} isn't in the word list." }
+  if session.forecast is some(next) {
+    ending = if next.is_dry() { "Everyone stays dry." } else { "A hut would flood!" }
+    return "{session.typed} makes {words_made(next)}. {ending}"
+  }
+
+  if session.completions.is_empty() { return "No unused word starts with {session.typed}." }
+  if session.draft.is_empty() {
+    return "Type a five-letter word. Columns that spell a word downward rise."
+  }
+
+  "Green keys make a word in column {session.draft.size + 1}."
+}
+
+fn hint_message() -> Text {
+  found = session.advice else return "No unused word can lift any column this week."
+  worst = most_endangered(session.home.raft)
+  if found.column == worst {
+    return "Hint: {found.word} lifts column {worst + 1}, the most endangered."
+  }
+
+  "No unused word lifts column {worst + 1}, but {found.word} lifts column {found.column + 1}."
+}
+
+// The board takes the focus back, so that Enter lays the word and doesn't ask for it again.
+fn show_hint() {
+  session.ask_for_hint()
+  Window.focus("board")
+}
+
+pub view Controls() {
+  // A click leaves the focus where it was, or Enter would press the same key again.
+  <section class="controls" aria-label="Keyboard" on.mousedown={event.prevent_default()}>
+    <div class="messages" role="status">
+      <p class="message" class.trouble={@would_flood or session.completions.is_empty()}>
+        {message()}
+      </p>
+      if session.is_hinted { <p class="advice">{hint_message()}</p> }
+    </div>
+    for row in key_rows {
+      <div class="keys">
+        for byte in row.bytes { <LetterKey letter={Letter(byte)}/> }
+        if row.ends_with("M") {
+          <button class="plain key erase" aria-label="Erase" on.click={session.erase()}>
+            <Icon name={icons.delete}/>
+          </button>
+        }
+      </div>
+    }
+    <div class="actions">
+      <button on.click={show_hint()}><Icon name={icons.lightbulb}/>"Hint"</button>
+      <button disabled={session.draft.is_empty()} on.click={session.clear()}>"Clear"</button>
+      <button class="primary" disabled={session.forecast is none} on.click={session.lay()}>
+        "Lay the reeds"
+      </button>
+    </div>
+  </section>
+}
+
+view LetterKey(letter: Letter) {
+  lifts = Column.of(session.draft.size) is some(column)
+    and session.home.raft.upright(column).under(letter).is_word()
+  leads_on = @next_letters.has(letter)
+
+  <button
+    class="plain key"
+    class.lifts={lifts and leads_on}
+    class.dead-end={not leads_on}
+    title={
+      if not leads_on {
+        "Leads to no unused word"
+      } else if lifts {
+        "Lifts this column"
+      } else {
+        "Lets this column sag"
+      }
+    }
+    on.click={session.add_letter(letter)}
+  >
+    "{Char(letter)}"
+  </button>
+}

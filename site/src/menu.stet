@@ -1,0 +1,63 @@
+// The masthead's buttons, and the dialogs that they open.
+import icons { Icon }
+import widgets/dialog
+import ./rules/floor { full_buoyancy, lift, sag }
+import ./session
+
+pub view Menu() {
+  var shows_help = false
+  var is_choosing = false
+
+  <div class="tools">
+    <button aria-label="How to play" on.click={@shows_help = true}>
+      <Icon name={icons.book_open}/><span class="wide-only">"How to play"</span>
+    </button>
+    <button aria-label="New island" on.click={@is_choosing = true}>
+      <Icon name={icons.sailboat}/><span class="wide-only">"New island"</span>
+    </button>
+  </div>
+  if @shows_help { <Help on.close={@shows_help = false}/> }
+  if @is_choosing { <NewIsland on.close={@is_choosing = false}/> }
+}
+
+view Help(on.close) {
+  <dialog.Dialog aria-label="The rules" on.close={on.close()}>
+    <h2>"Keep everyone dry"</h2>
+    <ol class="rules">
+      <li>
+        "Each week, lay a five-letter word on top. The bottom layer rots, and no word can return."
+      </li>
+      <li>
+        "Read each column downward. A word gains {lift} buoyancy, up to {full_buoyancy}. Anything else loses {sag}."
+      </li>
+      <li>"Each hut then slides one step, if a free column beside it is soggier."</li>
+      <li>"The game ends when a hut stands on a column at 0."</li>
+    </ol>
+    <p>
+      "Green keys lift the column that you're typing over, and faded keys lead to no word. The most endangered column has a ring round its gauge, and Hint looks for a word to lift it."
+    </p>
+    <p>"Think a week ahead: an A laid on a T may sag now, but it sets up CAT, HAT and ten more."</p>
+    <div class="actions">
+      <button class="primary" on.click={on.close()}>"Back to the lake"</button>
+    </div>
+  </dialog.Dialog>
+}
+
+view NewIsland(on.close) {
+  fn choose(is_todays: Bool) {
+    session.begin(is_todays)
+    on.close()
+  }
+
+  <dialog.Dialog aria-label="Choose an island" on.close={on.close()}>
+    <h2>"Leave this island?"</h2>
+    <p>
+      "You'll start again from week 1, and keep your best scores. Today's island is the same for everyone."
+    </p>
+    <div class="actions">
+      <button on.click={on.close()}>"Stay here"</button>
+      <button on.click={choose(true)}>"Today's island"</button>
+      <button class="primary" on.click={choose(false)}>"A random island"</button>
+    </div>
+  </dialog.Dialog>
+}
