@@ -31,8 +31,9 @@ body { margin: 0; background: var(--lake); color: var(--foam) }
 .peaks { fill: #b1c6d6 }
 .snow, .cloud { fill: #fff; opacity: .85 }
 .hills { fill: #93b3a8 }
-.depths { fill: var(--lake) }
-.water { fill: #1a6f9433; stroke: #d9f3f7; stroke-width: 2.5; animation: flow 5s linear infinite }
+.depths { fill: var(--lake); stroke: #d9f3f7; stroke-width: 3 }
+.water { fill: #1a6f9433 }
+.depths, .water { animation: flow 5s linear infinite }
 .fish { fill: #2b6a80 }
 .fish, .cloud { animation: flow 14s ease-in-out infinite alternate }
 .rushes { fill: none; stroke: #54803f; stroke-width: 4; stroke-linecap: round }
@@ -58,7 +59,8 @@ body { margin: 0; background: var(--lake); color: var(--foam) }
 .door { fill: #48321c }
 .house { transition: transform 1s .6s }
 .worried .house { animation: sway .35s infinite alternate }
-.soaked .house { transform: translateY(10px) rotate(14deg) }
+.soaked .house { transform: translateY(2px) rotate(12deg) }
+.soaked :is(.poncho, .face) { opacity: 0 }
 .scene .heading { font-size: 24px; fill: #a32a1c }
 .frame { fill: none }
 .worst .frame { stroke: var(--coral); stroke-width: 1.5 }
@@ -127,11 +129,19 @@ body { margin: 0; background: var(--lake); color: var(--foam) }
 .key.lifts { background: var(--leaf); color: var(--ink); box-shadow: inset 0 -4px #6da440 }
 .key.dead-end { background: #17475b; color: #7fa3b1 }
 
+/* A phone keeps room for wrapped messages, so that the keys don't move under a finger. */
+@media (max-width: 36rem) {
+  .scene { height: min(96.8vw, max(250px, 100dvh - 410px)) }
+  .messages { min-height: 4.6rem }
+  .messages p { font-size: .875rem; line-height: 1.25 }
+}
+
 /* The menu, the ending and the logbook */
 .tools { display: flex; gap: .4rem }
 .tools button { background: #ffffff80; border-color: #22302f40; color: var(--ink) }
 dialog { background: var(--lake); color: var(--foam) }
 .rules { display: grid; gap: .4rem; padding-left: 1.3rem }
+h2 { font-family: var(--font-heading) }
 .ending { padding-top: 1.2rem }
 .ending h2 { margin-bottom: .4rem; font-size: 1.9rem; color: var(--reed) }
 .logbook { padding-top: 2rem; color: var(--mist) }

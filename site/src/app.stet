@@ -23,10 +23,14 @@ fn press(event: KeyEvent) {
   event.prevent_default()
 }
 
+// Enter on a button presses that button, and mustn't lay a word too.
+fn keep_enter(event: KeyEvent) {
+  if event.key == "Enter" { event.stop_propagation() }
+}
+
 view Page() {
   <main class="dark" on.keydown={press(event)}>
-    // Enter on a button presses that button, and mustn't lay a word too.
-    <header class="masthead" on.keydown.enter={event.stop_propagation()}>
+    <header class="masthead" on.keydown={keep_enter(event)}>
       <hgroup><h1>"A Fresh Floor of Reeds"</h1><p>{session.playing.title}</p></hgroup>
       <dl class="scores">
         <div><dt>"Weeks dry"</dt><dd>"{session.home.dry_weeks}"</dd></div>
@@ -38,7 +42,7 @@ view Page() {
     <div id="board" tabindex="-1">
       <Scene home={session.home} draft={session.draft} forecast={session.forecast}/>
     </div>
-    <div class="below" on.keydown.enter={event.stop_propagation()}>
+    <div class="below" on.keydown={keep_enter(event)}>
       if session.home.raft.is_dry() { <Controls/> } else { <Ending/> }
       <Logbook/>
       <toasts.ToastList/>

@@ -127,3 +127,70 @@ test "random use never breaks the page" {
   set_time_limit(120s)
   open_tab("/").run_random_steps(60)
 }
+
+test "the page fits a phone, and the keys hold still as messages change" {
+  tab = open_sample()
+  tab.resize(360, 740)
+  before = tab.bounding_box("Q")
+  tab.click("Hint")
+  expect tab.bounding_box("Q") == before
+  expect not tab.overflows_horizontally(css("html"))
+}
+
+fn style_of(tab: BrowserTab, selector: Str) -> Text {
+  tab.attribute(css(selector), "style") else ""
+}
+
+test "columns are drawn at their heights, with the huts on top and the worst one ringed" {
+  tab = open_sample()
+  play(tab, "cabby")
+  expect style_of(tab, ".pile:nth-child(2)").contains("translate(-176px, 182px)")
+  expect style_of(tab, ".pile:nth-child(3)").contains("translate(-88px, 218px)")
+  expect style_of(tab, ".pile + .hut").contains("translate(-88px, 218px)")
+  expect tab.attribute(css(".worst"), "transform") == "translate(-88 428)"
+}
+
+test "a hint says when the worst column can't be lifted, or none can" {
+  tab = open_sample()
+  play(tab, "fizzy jazzy")
+  tab.click("Hint")
+  expect shown(tab, ".advice") == "No unused word can lift any column this week."
+
+  // After CLEAN, column 2 is the most endangered, and no word ends in LB.
+  other = open_sample()
+  play(other, "clean")
+  other.click("Hint")
+  expect shown(other, ".advice").starts_with("No unused word lifts column 2, but ")
+}
+
+test "a hint that's asked for twice counts once in the copied result" {
+  tab = open_sample()
+  tab.click("Hint")
+  tab.click("Hint")
+  tab.click("Clear")
+  play(tab, "fizzy dizzy fuzzy jazzy tizzy pizza")
+  tab.click("Copy result")
+  copied = tab.copied() else ""
+  lines = copied.lines()
+  expect lines.size == 8 and lines[1] == "Sample: 5 weeks dry, with 1 hint"
+  expect lines[2] == "🟩🟫🟫🟫🟫" and lines[7] == "🟫🟦🟦🟦🟦"
+}
+
+test "Enter lays a clicked word, but on a focused button it only presses that" {
+  tab = open_sample()
+  for letter in "CABBY".chars { tab.click("{letter}") }
+  tab.press("enter")
+  spell(tab, "reeds")
+  tab.press_in("How to play", "enter")
+  expect tab.is_visible("Keep everyone dry")
+  tab.press("backspace")
+  tab.press("escape")
+  expect shown(tab, ".scores dd") == "1|1|1" and tab.count(css(".typed")) == 5
+}
+
+test "the game goes on when the browser can't save it" {
+  tab = open_sample()
+  tab.set_storage_full(true)
+  play(tab, "cabby reeds")
+  expect shown(tab, ".scores dd") == "2|2|2"
+}

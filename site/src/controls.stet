@@ -34,7 +34,7 @@ fn message() -> Text {
 
   if session.completions.is_empty() { return "No unused word starts with {session.typed}." }
   if session.draft.is_empty() {
-    return "Type a five-letter word. Columns that spell a word downward rise."
+    return "Lay a five-letter word. Columns that read downward as words keep the huts dry."
   }
 
   "Green keys make a word in column {session.draft.size + 1}."

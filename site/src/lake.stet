@@ -4,7 +4,12 @@ pub const waterline = 270
 
 const far_peaks = "M-2000 270V190l300-50 250 60 220-90 200 70 170-80 130 60 150-105 110 85 90-45 130 90 140-40 120 40 140-50 120 35 150-115 100 80 80-40 140 85 160-90 200 95 250-70 650 80V270z"
 const snowcaps = "M-580 55l44 34-26-6-16 16-18-15-35 7zM420 55l42 34-25-7-16 18-17-16-32 8z"
-const near_hills = "M-2000 270V240q400-70 800-5q250-75 480-15q160-45 330 15q200 25 390 10q200 10 340-10q180-65 380-5q400-70 1280 10V270z"
+const near_hills = "M-2000 280V240q400-70 800-5q250-75 480-15q160-45 330 15q200 25 390 10q200 10 340-10q180-65 380-5q400-70 1280 10V280z"
+
+fn waves() -> Text {
+  ripples = "q15-6 30 0t30 0".repeat(66)
+  "M-2000 {waterline}{ripples}v400H-2000z"
+}
 
 pub view Backdrop() {
   <g>
@@ -13,12 +18,12 @@ pub view Backdrop() {
     <path class="snow" d={snowcaps}/>
     <path
       class="cloud"
-      d="M520 60a16 16 0 0 1 24-16a24 24 0 0 1 46 0a16 16 0 0 1 24 16zM-520 44a14 14 0 0 1 20-13a20 20 0 0 1 38 0a14 14 0 0 1 20 13z"
+      d="M520 60a16 16 0 0 1 24-16a24 24 0 0 1 46 0a16 16 0 0 1 24 16zM-520 62a14 14 0 0 1 20-13a20 20 0 0 1 38 0a14 14 0 0 1 20 13z"
     />
     <path class="hills" d={near_hills}/>
     for x in [-640, -590, -400, -350, 560, 615] { <Rushes x={x}/> }
     <Boat/>
-    <rect class="depths" x="-2000" y={waterline} width="4000" height="400"/>
+    <path class="depths" d={waves()}/>
     <path
       class="fish"
       d="M-420 370q20-16 42 0q-22 16-42 0l-12 9v-18zM-470 398q14-11 30 0q-16 11-30 0l-9 6v-12zM380 400q20-16 42 0q-22 16-42 0l-12 9v-18z"
@@ -28,9 +33,7 @@ pub view Backdrop() {
 
 // This is drawn over the island, and tints whatever has sunk.
 pub view Water() {
-  ripples = "q15-6 30 0t30 0".repeat(66)
-
-  <path class="water" d="M-2000 {waterline}{ripples}v400H-2000z"/>
+  <path class="water" d={waves()}/>
 }
 
 view Rushes(x: Int) {

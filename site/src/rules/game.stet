@@ -28,10 +28,13 @@ pub fn Game.open(title: Str, seed: Int) -> Game {
   Game { title, laid }
 }
 
-// A good opening has columns that can be lifted, and shows a word or two as examples.
+// A good opening offers a choice of letters for every column, and shows a word or two as examples.
 fn promise(raft: Raft) -> Int {
-  liftable = columns.count(column => not raft.upright(column).lifting_letters().is_empty())
-  2 * liftable + columns.count(column => raft.upright(column).is_word())
+  columns.sum(column => {
+    upright = raft.upright(column)
+    choices = upright.lifting_letters().size
+    (if choices == 0 { 0 } else { 4 + min(choices, 6) }) + (if upright.is_word() { 4 } else { 0 })
+  })
 }
 
 // Returns none if the words aren't a legal game, as in a save that was edited by hand.
