@@ -16,6 +16,10 @@ pub fn Raft.new(layers: Layers) -> Raft {
 }
 
 pub fn Raft.upright(self, column: Column) -> Upright {
+  claim every depth in 0..3 {
+    [result.top, result.middle, result.bottom][depth] == @layers[depth][column]
+  }
+
   Upright { top: @layers[0][column], middle: @layers[1][column], bottom: @layers[2][column] }
 }
 
