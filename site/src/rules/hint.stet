@@ -57,9 +57,19 @@ fn best_word(island: Island, choices: [Word], column: Column) -> Word? {
 
   answers =
     choices.filter(word => supports(island.raft, word, column) and not island.used.has(word))
-  safe = answers.filter(word => island.raft.after(word).is_dry())
-  candidates = if safe.is_empty() { answers } else { safe }
-  candidates.min_by(word => worry(island.raft.after(word)))
+  safest(island.raft, answers)
+}
+
+fn safest(raft: Raft, answers: [Word]) -> Word? {
+  claim (result is none) == answers.is_empty()
+  claim if result is some(word) { answers.has(word) }
+  claim if result is some(word) and not raft.after(word).is_dry() {
+    every other in answers { not raft.after(other).is_dry() }
+  }
+
+  safe = answers.filter(word => raft.after(word).is_dry())
+  if safe.is_empty() { return answers.min_by(word => worry(raft.after(word))) }
+  safe.min_by(word => worry(raft.after(word)))
 }
 
 fn supports(raft: Raft, word: Word, column: Column) -> Bool {
