@@ -10,10 +10,20 @@ fn safety(raft: Raft, column: Column) -> Int {
   2 * raft.floor[column] + (if raft.huts.has(column) { 0 } else { 1 })
 }
 
+// Column `a` is lower than `b`, or is as low and is the only one of them with a hut.
+spec fn is_worse(raft: Raft, a: Column, b: Column) -> Bool {
+  raft.floor[a] < raft.floor[b]
+    or (raft.floor[a] == raft.floor[b] and raft.huts.has(a) and not raft.huts.has(b))
+}
+
 pub fn most_endangered(raft: Raft) -> Column {
   claim every other: Column { raft.floor[result] <= raft.floor[other] }
   claim every hut in raft.huts {
     raft.floor[result] < raft.floor[hut] or raft.huts.has(result)
+  }
+
+  claim every other: Column {
+    if other < result { is_worse(raft, result, other) }
   }
 
   columns.min_by(column => safety(raft, column)) else panic("a raft has columns")
@@ -35,20 +45,41 @@ pub fn find(island: Island, choices: [Word]) -> Hint? {
     choices.has(hint.word) and is_answer(island, hint.word, hint.column)
   }
 
+  // If any column can be lifted, there's a hint, and no column in more danger was passed over.
+  claim every column: Column {
+    if (any word in choices { is_answer(island, word, column) }) {
+      result is some(hint) and not is_worse(island.raft, column, hint.column)
+    }
+  }
+
+  // A hint never floods a hut if another answer for its column would keep everyone dry.
+  claim if result is some(hint) and not island.raft.after(hint.word).is_dry() {
+    not any other in choices {
+      is_answer(island, other, hint.column) and island.raft.after(other).is_dry()
+    }
+  }
+
   first = most_endangered(island.raft)
   if best_word(island, choices, first) is some(word) { return Hint { word, column: first } }
-  for column in columns.sorted_by(other => safety(island.raft, other)) {
+  for column in by_danger(island.raft) {
     if best_word(island, choices, column) is some(word) { return Hint { word, column } }
   }
 
   none
 }
 
+fn by_danger(raft: Raft) -> List<Column> {
+  claim every column: Column { result.has(column) }
+  claim every later in 0..result.size {
+    every earlier in 0..later { not is_worse(raft, result[later], result[earlier]) }
+  }
+
+  columns.sorted_by(column => safety(raft, column))
+}
+
 fn best_word(island: Island, choices: [Word], column: Column) -> Word? {
   claim (result is none) == not any word in choices { is_answer(island, word, column) }
   claim if result is some(word) { choices.has(word) and is_answer(island, word, column) }
-
-  // A hint never floods a hut if another answer would keep everyone dry.
   claim if result is some(word) and not island.raft.after(word).is_dry() {
     not any other in choices {
       is_answer(island, other, column) and island.raft.after(other).is_dry()

@@ -21,6 +21,16 @@ test "a hint moves on to another column when the worst can't be helped" {
   expect find(sample(), []) is none
 }
 
+test "a hint keeps the huts dry, even if a word that floods one would leave less to worry about" {
+  var island = sample()
+  line: List<Word> = ["FAUNA", "PAPER", "PROMO", "STAIN", "MATCH"]
+  for word in line { island.lay(word, listed) }
+  (flooding, dry) = (island.raft.after("APNEA"), island.raft.after("BEECH"))
+  expect not flooding.is_dry() and dry.is_dry() and worry(flooding) < worry(dry)
+  expect find(island, ["APNEA", "BEECH"]) == Hint { word: "BEECH", column: 1 }
+  expect find(island, ["APNEA"]) == Hint { word: "APNEA", column: 1 }
+}
+
 test "hints agree with laying every word in turn" (picks: [u16; 4], offset: u8) {
   var island = sample()
   for pick in picks {
