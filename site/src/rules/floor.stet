@@ -25,6 +25,16 @@ pub fn next_buoyancy(now: Buoyancy, upright: Upright) -> Buoyancy {
 
 pub spec fn are_apart(huts: Huts) -> Bool { huts[0] < huts[1] < huts[2] }
 
+// Of the columns within a step of `from`, and strictly between `left` and `right`, none is soggier
+// than `to`. If the hut has moved, it took the leftmost of the soggiest.
+spec fn is_soggiest(to: Column, from: Column, floor: Floor, left: Int, right: Int) -> Bool {
+  every other: Column {
+    if left < other < right and (other - from).abs() <= 1 {
+      floor[to] < floor[other] or (floor[to] == floor[other] and (to == from or to <= other))
+    }
+  }
+}
+
 // The huts take turns from the left, so one can slide into the place that another has just left.
 pub fn slide(huts: Huts, floor: Floor) -> Huts {
   proved require are_apart(huts)
@@ -33,6 +43,11 @@ pub fn slide(huts: Huts, floor: Floor) -> Huts {
     (from, to) = (huts[hut], result[hut])
     to == from or ((to - from).abs() == 1 and floor[to] < floor[from])
   }
+
+  // On its turn, a hut is hemmed in by where the one on its left went, and where the next still is.
+  claim is_soggiest(result[0], huts[0], floor, -1, huts[1])
+  claim is_soggiest(result[1], huts[1], floor, result[0], huts[2])
+  claim is_soggiest(result[2], huts[2], floor, result[1], word_size)
 
   var moved = huts
   for hut in 0..hut_count { moved[hut] = downhill(moved[hut], moved, floor) }

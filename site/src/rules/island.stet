@@ -52,6 +52,12 @@ pub proof fn columns_are_independent(a: Raft, b: Raft, x: Word, y: Word, i: Colu
   claim a.after(x).floor[i] == b.after(y).floor[j]
 }
 
+// A flood is never a surprise, and never comes from spelling a word.
+pub proof fn floods_are_fair(raft: Raft, word: Word, column: Column) {
+  require raft.after(word).floor[column] == 0
+  claim raft.floor[column] <= 1 and not raft.after(word).upright(column).is_word()
+}
+
 pub type Refusal = flooded | unlisted | used
 
 // `used` has every word that has been a layer, oldest first. `dry_weeks` is the score.
@@ -72,12 +78,25 @@ pub type Island {
 
 // Returns none if two of the layers are the same.
 pub fn Island.start(layers: Layers) -> Island? {
+  claim (result is none)
+    == (layers[0] == layers[1] or layers[0] == layers[2] or layers[1] == layers[2])
+  claim if result is some(island) {
+    island.raft == Raft { layers, floor: [6; 5], huts: [0, 2, 4] } and island.used.size == 3
+  }
+
   [top, middle, bottom] = layers
   if top == middle or top == bottom or middle == bottom { return none }
   Island { raft: Raft(layers), used: [bottom, middle, top], dry_weeks: 0 }
 }
 
 pub fn Island.refusal(self, word: Word, listed: [Word]) -> Refusal? {
+  claim match result {
+    none => @raft.is_dry() and listed.has(word) and not @used.has(word)
+    some(:flooded) => not @raft.is_dry()
+    some(:unlisted) => not listed.has(word)
+    some(:used) => @used.has(word)
+  }
+
   if not @raft.is_dry() { return :flooded }
   if not listed.has(word) { return :unlisted }
   if @used.has(word) { return :used }

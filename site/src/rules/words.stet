@@ -45,6 +45,10 @@ pub fn Upright.under(self, letter: Letter) -> Upright {
 
 // The letters that would make a word if they were laid on this column.
 pub fn Upright.lifting_letters(self) -> List<Letter> {
+  claim every letter: Letter {
+    result.has(letter) == Upright { top: letter, middle: @top, bottom: @middle }.is_word()
+  }
+
   letters.filter(letter => @under(letter).is_word())
 }
 
