@@ -15,7 +15,7 @@ pub var was_too_short = false
 
 pub live progress = @saved.value
 pub live playing: Game = resumed(@progress, @first_game)
-pub live home = @playing.replay() else panic("only a legal game is resumed")
+pub live home = @playing.replay(listed) else panic("only a legal game is resumed")
 pub live typed: Text = @draft.map(letter => "{Char(letter)}").join("")
 live finished: Word? = Word.of(@typed)
 
@@ -38,21 +38,25 @@ pub live advice: Hint? = if @is_hinted { hint.find(@home, listed) } else { none 
 pub live completions = listed.filter(word => word.starts_with(@typed) and not @home.used.has(word))
 
 fn resumed(kept: Progress, fallback: Game) -> Game {
-  if kept.current is some(current) and current.replay() is not none { return current }
+  if kept.current is some(current) and current.replay(listed) is not none { return current }
   fallback
 }
 
 fn todays_game() -> Game {
   today = locale.local_date(Clock.now()) else return random_game()
-  Game.open("Island of {today}", (Int(today.year) * 100 + Int(today.month)) * 100 + Int(today.day))
+  Game.open(
+    "Island of {today}",
+    (Int(today.year) * 100 + Int(today.month)) * 100 + Int(today.day),
+    listed,
+  )
 }
 
 fn random_game() -> Game {
   number = 1 + Random.below(99_999)
-  Game.open("Drifting island {number}", number)
+  Game.open("Drifting island {number}", number, listed)
 }
 
-fn save(played: Game) { @saved.change(it => it.record(played)) }
+fn save(played: Game) { @saved.change(it => it.record(played, listed)) }
 
 pub fn begin(is_todays: Bool) {
   save(if is_todays { todays_game() } else { random_game() })

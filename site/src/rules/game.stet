@@ -2,8 +2,8 @@
 import json { Json }
 import random
 import ./floor { columns }
-import ./island { Island, Raft, layer_count }
-import ./words { Word, listed }
+import ./island { Island, Raft, layer_count, raft_of, stops_at_flood }
+import ./words { Word }
 
 const candidates_per_layer = 250
 
@@ -13,7 +13,7 @@ pub data Game { title: Text, laid: List<Word>, hinted_weeks: List<Int> = [] }
 pub Game is Json
 
 // Each opening layer is the most promising of a random handful.
-pub fn Game.open(title: Str, seed: Int) -> Game {
+pub fn Game.open(title: Str, seed: Int, listed: [Word]) -> Game {
   var rng = random.new(seed)
   first = listed[rng.below(listed.size)]
   var laid: List<Word> = [first]
@@ -37,8 +37,21 @@ fn promise(raft: Raft) -> Int {
   })
 }
 
+// There's an opening, no word comes twice, each later word is listed, and none comes after a flood.
+spec fn is_legal(laid: [Word], listed: [Word]) -> Bool {
+  laid.size >= 3
+    and (every later in 0..laid.size {
+      every earlier in 0..later { laid[earlier] != laid[later] }
+    })
+    and (every at in 3..laid.size { listed.has(laid[at]) })
+    and stops_at_flood(laid)
+}
+
 // Returns none if the words aren't a legal game, as in a save that was edited by hand.
-pub fn Game.replay(self) -> Island? {
+pub fn Game.replay(self, listed: [Word]) -> Island? {
+  claim (result is not none) == is_legal(@laid, listed)
+  claim if result is some(island) { island.used == @laid and island.raft == raft_of(@laid) }
+
   if @laid.size < layer_count { return none }
   var rebuilt = try Island.start([@laid[2], @laid[1], @laid[0]])
   for word in @laid[layer_count..] {
@@ -55,6 +68,12 @@ pub data Week { key number: Int, raft: Raft }
 
 // The raft as each of the player's words left it, oldest first.
 pub fn Game.weeks(self) -> List<Week> {
+  require @laid.size >= layer_count
+  claim result.size == @laid.size - 3
+  claim every index, week in result {
+    week.number == index + 1 and week.raft == raft_of(@laid[..index + 4])
+  }
+
   var raft = Raft([@laid[2], @laid[1], @laid[0]])
   var weeks = List<Week>()
   for index, word in @laid[layer_count..] {
@@ -65,11 +84,21 @@ pub fn Game.weeks(self) -> List<Week> {
   weeks
 }
 
+// The logbook and the copied result agree with the island: a row for each word that the player
+// laid, the last row is the raft on show, and the rows that stayed dry are the score.
+pub proof fn logbook_agrees(game: Game, listed: [Word], island: Island, weeks: [Week]) {
+  require game.replay(listed) == some(island) and game.weeks() == weeks
+  claim weeks.size == island.used.size - 3
+  claim every index, week in weeks { week.raft.layers[0] == island.used[index + 3] }
+  claim if weeks.last() is some(week) { week.raft == island.raft }
+  claim every index, week in weeks { week.raft.is_dry() == (index < island.dry_weeks) }
+}
+
 pub data Progress { current: Game? = none, best: Int = 0, best_unaided: Int = 0 }
 pub Progress is Json
 
-pub fn Progress.record(edit self, played: Game) {
-  score = played.replay()?.dry_weeks else 0
+pub fn Progress.record(edit self, played: Game, listed: [Word]) {
+  score = played.replay(listed)?.dry_weeks else 0
   @best = max(@best, score)
   if played.hinted_weeks.is_empty() { @best_unaided = max(@best_unaided, score) }
   @current = played

@@ -1,23 +1,38 @@
+import ./words { listed }
+
 test "a seed always opens the same playable island" (seed: u32) {
   set_time_limit(120s)
-  opened = Game.open("Test", seed)
-  expect opened == Game.open("Test", seed)
-  home = opened.replay() else panic("the opening is illegal")
+  opened = Game.open("Test", seed, listed)
+  expect opened == Game.open("Test", seed, listed)
+  home = opened.replay(listed) else panic("the opening is illegal")
   expect columns.count(column => home.raft.upright(column).lifting_letters().is_empty()) <= 2
 }
 
 test "a save that breaks the rules isn't replayed" {
-  expect Game { title: "", laid: ["ETHER", "TENSE"] }.replay() is none
-  expect Game { title: "", laid: ["ETHER", "TENSE", "ABOUT", "ETHER"] }.replay() is none
+  expect Game { title: "", laid: ["ETHER", "TENSE"] }.replay(listed) is none
+  expect Game { title: "", laid: ["ETHER", "TENSE", "ABOUT", "ETHER"] }.replay(listed) is none
+  expect Game { title: "", laid: ["ETHER", "TENSE", "ABOUT", "ZZZZZ"] }.replay(listed) is none
+}
+
+test "a flooded game is replayed, but not one that goes on after the flood" {
+  var played = Game {
+    title: "",
+    laid: ["ETHER", "TENSE", "ABOUT", "FIZZY", "DIZZY", "FUZZY", "JAZZY", "TIZZY", "PIZZA"],
+  }
+
+  expect played.replay(listed)?.dry_weeks == 5
+  expect played.weeks().map(week => week.raft.is_dry()) == [true, true, true, true, true, false]
+  played.laid.push("REEDS")
+  expect played.replay(listed) is none
 }
 
 test "weeks after a hint don't count as unaided, and a new game keeps the records" {
   var played = Game { title: "", laid: ["ETHER", "TENSE", "ABOUT", "CABBY"] }
   var progress = Progress {}
-  progress.record(played)
+  progress.record(played, listed)
   played.hinted_weeks.push(2)
   played.laid.push("REEDS")
-  progress.record(played)
-  progress.record(Game.open("Next", 1))
+  progress.record(played, listed)
+  progress.record(Game.open("Next", 1, listed), listed)
   expect (progress.best, progress.best_unaided) == (2, 1)
 }

@@ -58,6 +58,19 @@ pub proof fn floods_are_fair(raft: Raft, word: Word, column: Column) {
   claim raft.floor[column] <= 1 and not raft.after(word).upright(column).is_word()
 }
 
+// The raft that comes of laying these words, oldest first, when the first three are the opening.
+pub spec fn raft_of(words: [Word]) -> Raft {
+  require words.size >= 3
+
+  if words.size == 3 { return Raft([words[2], words[1], words[0]]) }
+  raft_of(words[..words.size - 1]).after(words[words.size - 1])
+}
+
+// No word comes after a flood.
+pub spec fn stops_at_flood(words: [Word]) -> Bool {
+  every size in 3..words.size { raft_of(words[..size]).is_dry() }
+}
+
 pub type Refusal = flooded | unlisted | used
 
 // `used` has every word that has been a layer, oldest first. `dry_weeks` is the score.
@@ -73,6 +86,9 @@ pub type Island {
   // Just the newest three survive.
   claim @used.size >= 3
   claim every depth in 0..3 { @raft.layers[depth] == @used[@used.size - 1 - depth] }
+  // The buoyancies and the huts come from the words and nothing else.
+  claim @raft == raft_of(@used)
+  claim stops_at_flood(@used)
   // Each word that the player laid has scored, apart from one that flooded a hut.
   claim @dry_weeks == @used.size - 3 - (if @raft.is_dry() { 0 } else { 1 })
 
