@@ -14,6 +14,9 @@ pub Game is Json
 
 // Each opening layer is the most promising of a random handful.
 pub fn Game.open(title: Str, seed: Int, listed: [Word]) -> Game {
+  claim is_legal(result.laid, listed) and result.laid.size == 3
+  claim result.title == title and result.hinted_weeks.is_empty()
+
   var rng = random.new(seed)
   first = listed[rng.below(listed.size)]
   var laid: List<Word> = [first]
@@ -37,13 +40,13 @@ fn promise(raft: Raft) -> Int {
   })
 }
 
-// There's an opening, no word comes twice, each later word is listed, and none comes after a flood.
+// There's an opening, no word comes twice, every word is listed, and none comes after a flood.
 spec fn is_legal(laid: [Word], listed: [Word]) -> Bool {
   laid.size >= 3
     and (every later in 0..laid.size {
       every earlier in 0..later { laid[earlier] != laid[later] }
     })
-    and (every at in 3..laid.size { listed.has(laid[at]) })
+    and (every word in laid { listed.has(word) })
     and stops_at_flood(laid)
 }
 
@@ -53,6 +56,7 @@ pub fn Game.replay(self, listed: [Word]) -> Island? {
   claim if result is some(island) { island.used == @laid and island.raft == raft_of(@laid) }
 
   if @laid.size < layer_count { return none }
+  if not @laid[..layer_count].all(word => listed.has(word)) { return none }
   var rebuilt = try Island.start([@laid[2], @laid[1], @laid[0]])
   for word in @laid[layer_count..] {
     rebuilt.lay(word, listed) catch _ { return none }

@@ -12,6 +12,7 @@ test "a save that breaks the rules isn't replayed" {
   expect Game { title: "", laid: ["ETHER", "TENSE"] }.replay(listed) is none
   expect Game { title: "", laid: ["ETHER", "TENSE", "ABOUT", "ETHER"] }.replay(listed) is none
   expect Game { title: "", laid: ["ETHER", "TENSE", "ABOUT", "ZZZZZ"] }.replay(listed) is none
+  expect Game { title: "", laid: ["ETHER", "ZZZZZ", "ABOUT"] }.replay(listed) is none
 }
 
 test "a flooded game is replayed, but not one that goes on after the flood" {
