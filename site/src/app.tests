@@ -1,4 +1,7 @@
-import test_tabs { BrowserTab, css, open_tab }
+import test_tabs { BrowserTab, css, open_blank_tab, open_tab, wait }
+import time { Date }
+import ./rules/game { Game }
+import ./rules/words { listed }
 
 with test_tabs
 
@@ -121,6 +124,61 @@ test "leaving an island asks first, and today's island is always the same" {
   tab.click("New island")
   tab.click("Today's island")
   expect shown(tab, ".layer text") == opening and tab.count(css(".typed")) == 0
+}
+
+// The three layers on show, oldest first.
+fn layers_of(tab: BrowserTab) -> Text {
+  letters = tab.texts(css(".layer text"))
+  [2, 1, 0]
+    .map(depth => [0, 1, 2, 3, 4].map(column => letters[column * 3 + depth]).join(""))
+    .join(" ")
+}
+
+fn shows_island_of(tab: BrowserTab, day: Str) -> Bool {
+  date = Date.parse(day) else panic("not a date")
+  shown(tab, "hgroup p") == "Island of {day}"
+    and layers_of(tab) == Game.daily(date, listed).laid.join(" ")
+}
+
+// A test's clock starts on 2027-03-01, at 09:00 UTC.
+test "today's island goes by the player's own date, whoever they are" {
+  tab = open_tab("/")
+  expect shows_island_of(tab, "2027-03-01")
+  expect shows_island_of(open_tab("/", browser: "friend"), "2027-03-01")
+  behind = open_blank_tab(browser: "traveler")
+  behind.set_time_zone("Pacific/Honolulu")
+  behind.visit("/")
+  expect shows_island_of(behind, "2027-02-28")
+}
+
+test "the next day keeps a game that has begun, and offers a new island" {
+  tab = open_tab("/")
+  play(tab, "fizzy")
+  begun = layers_of(tab)
+  stale = open_tab("/", browser: "left open overnight")
+  wait(24h)
+  tab.reload()
+  expect shown(tab, "hgroup p") == "Island of 2027-03-01" and layers_of(tab) == begun
+  for each_tab in [tab, stale] {
+    each_tab.click("New island")
+    each_tab.click("Today's island")
+    expect shows_island_of(each_tab, "2027-03-02")
+  }
+}
+
+test "each random island is new, and is the one that its number opens" {
+  tab = open_sample()
+  var openings = Set<Text>()
+  for _ in 0..3 {
+    tab.click("New island")
+    tab.click("A random island")
+    number =
+      shown(tab, "hgroup p").strip_prefix("Drifting island ")?.to_int() else panic("no number")
+    expect layers_of(tab) == Game.open("", number, listed).laid.join(" ")
+    openings.add(layers_of(tab))
+  }
+
+  expect openings.size == 3
 }
 
 test "random use never breaks the page" {

@@ -44,11 +44,7 @@ fn resumed(kept: Progress, fallback: Game) -> Game {
 
 fn todays_game() -> Game {
   today = locale.local_date(Clock.now()) else return random_game()
-  Game.open(
-    "Island of {today}",
-    (Int(today.year) * 100 + Int(today.month)) * 100 + Int(today.day),
-    listed,
-  )
+  Game.daily(today, listed)
 }
 
 fn random_game() -> Game {

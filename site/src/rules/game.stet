@@ -1,6 +1,7 @@
 // How a game opens, and what's saved of it.
 import json { Json }
 import random
+import time { Date }
 import ./floor { columns }
 import ./island { Island, Raft, layer_count, raft_of, stops_at_flood }
 import ./words { Word }
@@ -12,13 +13,47 @@ const candidates_per_layer = 250
 pub data Game { title: Text, laid: List<Word>, hinted_weeks: List<Int> = [] }
 pub Game is Json
 
-// Each opening layer is the most promising of a random handful.
 pub fn Game.open(title: Str, seed: Int, listed: [Word]) -> Game {
-  claim is_legal(result.laid, listed) and result.laid.size == 3
-  claim result.title == title and result.hinted_weeks.is_empty()
+  claim result.is_fresh(listed) and result.title == title
 
   var rng = random.new(seed)
   first = listed[rng.below(listed.size)]
+  Game { title, laid: opening_on(first, edit rng, listed) }
+}
+
+// Two seeds can open the same island by chance. So the days take their bottom layers in turn from
+// a shuffled list, and no island comes again until every word has had its day.
+pub fn Game.daily(day: Date, listed: [Word]) -> Game {
+  claim result.is_fresh(listed) and result.title == "Island of {day}"
+  claim result.laid[0] == shuffled(listed)[day.day_number().floor_mod(listed.size)]
+
+  var rng = random.new(day.day_number())
+  first = shuffled(listed)[day.day_number().floor_mod(listed.size)]
+  Game { title: "Island of {day}", laid: opening_on(first, edit rng, listed) }
+}
+
+pub proof fn each_day_has_its_own_island(a: Date, b: Date, listed: [Word]) {
+  require are_distinct(listed)
+  require 0 < b.day_number() - a.day_number() < listed.size
+  claim if Game.daily(a, listed) returns earlier {
+    if Game.daily(b, listed) returns later { earlier.laid != later.laid }
+  }
+}
+
+// The order is the same on every call.
+fn shuffled(listed: [Word]) -> List<Word> {
+  claim result.size == listed.size and (every word in result { listed.has(word) })
+  claim if are_distinct(listed) { are_distinct(result) }
+
+  var rng = random.new(0)
+  rng.sample(listed, listed.size)
+}
+
+// Each layer above the first is the most promising of a random handful.
+fn opening_on(first: Word, edit rng: random.Rng, listed: [Word]) -> List<Word> {
+  proved require listed.has(first)
+  claim is_legal(result, listed) and result.size == 3 and result[0] == first
+
   var laid: List<Word> = [first]
   var raft = Raft([first, first, first])
   while laid.size < layer_count {
@@ -28,7 +63,7 @@ pub fn Game.open(title: Str, seed: Int, listed: [Word]) -> Game {
     laid.push(chosen)
   }
 
-  Game { title, laid }
+  laid
 }
 
 // A good opening offers a choice of letters for every column, and shows a word or two as examples.
@@ -40,14 +75,23 @@ fn promise(raft: Raft) -> Int {
   })
 }
 
+spec fn are_distinct(words: [Word]) -> Bool {
+  every later in 0..words.size {
+    every earlier in 0..later { words[earlier] != words[later] }
+  }
+}
+
 // There's an opening, no word comes twice, every word is listed, and none comes after a flood.
 spec fn is_legal(laid: [Word], listed: [Word]) -> Bool {
   laid.size >= 3
-    and (every later in 0..laid.size {
-      every earlier in 0..later { laid[earlier] != laid[later] }
-    })
+    and are_distinct(laid)
     and (every word in laid { listed.has(word) })
     and stops_at_flood(laid)
+}
+
+// A legal opening, on which nothing has been played.
+spec fn Game.is_fresh(self, listed: [Word]) -> Bool {
+  is_legal(@laid, listed) and @laid.size == 3 and @hinted_weeks.is_empty()
 }
 
 // Returns none if the words aren't a legal game, as in a save that was edited by hand.

@@ -8,6 +8,13 @@ test "a seed always opens the same playable island" (seed: u32) {
   expect columns.count(column => home.raft.upright(column).lifting_letters().is_empty()) <= 2
 }
 
+// When a day only gave a seed, 2027-10-02 and 2028-01-08 both opened on MAGES, AROSE and RELAY.
+test "no two days in a year and a month have the same island" {
+  set_time_limit(120s)
+  days = Date { year: 2027, month: 1, day: 1 }.through(Date { year: 2028, month: 1, day: 31 })
+  expect Set.of(days.map(day => Game.daily(day, listed).laid)).size == 396
+}
+
 test "a save that breaks the rules isn't replayed" {
   expect Game { title: "", laid: ["ETHER", "TENSE"] }.replay(listed) is none
   expect Game { title: "", laid: ["ETHER", "TENSE", "ABOUT", "ETHER"] }.replay(listed) is none
