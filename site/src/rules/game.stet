@@ -49,8 +49,25 @@ fn shuffled(listed: [Word]) -> List<Word> {
   rng.sample(listed, listed.size)
 }
 
-// Each layer above the first is the most promising of a random handful.
+// About one draw in 2,000 would leave the player too little to work with, and is drawn again.
 fn opening_on(first: Word, edit rng: random.Rng, listed: [Word]) -> List<Word> {
+  proved require listed.has(first)
+  claim is_legal(result, listed) and result.size == 3 and result[0] == first
+  claim is_playable(raft_of(result))
+
+  loop {
+    laid = draw_on(first, edit rng, listed)
+    if is_playable(Raft([laid[2], laid[1], laid[0]])) { return laid }
+  }
+}
+
+// Most of the columns have a letter that would lift them.
+fn is_playable(raft: Raft) -> Bool {
+  columns.count(column => not raft.upright(column).lifting_letters().is_empty()) >= 3
+}
+
+// Each layer above the first is the most promising of a random handful.
+fn draw_on(first: Word, edit rng: random.Rng, listed: [Word]) -> List<Word> {
   proved require listed.has(first)
   claim is_legal(result, listed) and result.size == 3 and result[0] == first
 
@@ -89,9 +106,12 @@ spec fn is_legal(laid: [Word], listed: [Word]) -> Bool {
     and stops_at_flood(laid)
 }
 
-// A legal opening, on which nothing has been played.
+// A legal and playable opening, on which nothing has been played.
 spec fn Game.is_fresh(self, listed: [Word]) -> Bool {
-  is_legal(@laid, listed) and @laid.size == 3 and @hinted_weeks.is_empty()
+  is_legal(@laid, listed)
+    and @laid.size == 3
+    and is_playable(raft_of(@laid))
+    and @hinted_weeks.is_empty()
 }
 
 // Returns none if the words aren't a legal game, as in a save that was edited by hand.

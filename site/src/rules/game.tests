@@ -8,6 +8,14 @@ test "a seed always opens the same playable island" (seed: u32) {
   expect columns.count(column => home.raft.upright(column).lifting_letters().is_empty()) <= 2
 }
 
+// The first draw for each of these has three columns that no letter can lift.
+test "a poor opening is drawn again" {
+  for seed in [223, 1393, 2501] {
+    home = Game.open("Test", seed, listed).replay(listed) else panic("the opening is illegal")
+    expect columns.count(column => home.raft.upright(column).lifting_letters().is_empty()) <= 2
+  }
+}
+
 // When a day only gave a seed, 2027-10-02 and 2028-01-08 both opened on MAGES, AROSE and RELAY.
 test "no two days in a year and a month have the same island" {
   set_time_limit(120s)
