@@ -84,6 +84,40 @@ test "two tabs share one game, which outlasts a reload" {
   expect shown(tab, ".gauge text") == "8|5|5|8|5"
 }
 
+// Both tabs act at once: `other` moves, and its save lands before `tab` hears of it.
+fn move_unheard(tab: BrowserTab, move: fn(BrowserTab)) {
+  other = open_tab("/", browser: "other")
+  other.store(:local, "reeds", tab.stored(:local, "reeds"))
+  move(other)
+  tab.store(:local, "reeds", other.stored(:local, "reeds"), is_heard: false)
+}
+
+test "a word isn't laid over another tab's, but waits to be forecast again" {
+  tab = open_sample()
+  spell(tab, "reeds")
+  move_unheard(tab, other => play(other, "cabby"))
+  tab.press("enter")
+  expect layers_of(tab) == "TENSE ABOUT CABBY" and tab.count(css(".typed")) == 5
+  tab.press("enter")
+  expect layers_of(tab) == "ABOUT CABBY REEDS"
+}
+
+test "a word doesn't wipe out another tab's hint" {
+  tab = open_sample()
+  move_unheard(tab, other => other.click("Hint"))
+  play(tab, "cabby")
+  expect shown(tab, ".scores dd") == "1|1|0"
+}
+
+test "a hint doesn't wipe out another tab's word" {
+  tab = open_sample()
+  move_unheard(tab, other => play(other, "cabby"))
+  tab.click("Hint")
+  expect layers_of(tab) == "TENSE ABOUT CABBY" and tab.count(css(".advice")) == 0
+  tab.click("Hint")
+  expect layers_of(tab) == "TENSE ABOUT CABBY" and tab.count(css(".advice")) == 1
+}
+
 test "a damaged game gives way to today's island" {
   tab = open_tab("/")
   tab.store(:local, "reeds", `{"current":{"title":"Bad","laid":["ETHER"]},"best":4}`)

@@ -99,7 +99,7 @@ spec fn are_distinct(words: [Word]) -> Bool {
 }
 
 // There's an opening, no word comes twice, every word is listed, and none comes after a flood.
-spec fn is_legal(laid: [Word], listed: [Word]) -> Bool {
+pub spec fn is_legal(laid: [Word], listed: [Word]) -> Bool {
   laid.size >= 3
     and are_distinct(laid)
     and (every word in laid { listed.has(word) })
@@ -132,6 +132,9 @@ pub fn Game.replay(self, listed: [Word]) -> Island? {
 // The week that the next word will be laid in, counting from 1.
 pub fn Game.week(self) -> Int { @laid.size - layer_count + 1 }
 
+// Whether a hint has been asked for this week.
+pub fn Game.is_hinted(self) -> Bool { @hinted_weeks.has(@week()) }
+
 pub data Week { key number: Int, raft: Raft }
 
 // The raft as each of the player's words left it, oldest first.
@@ -160,14 +163,4 @@ pub proof fn logbook_agrees(game: Game, listed: [Word], island: Island, weeks: [
   claim every index, week in weeks { week.raft.layers[0] == island.used[index + 3] }
   claim if weeks.last() is some(week) { week.raft == island.raft }
   claim every index, week in weeks { week.raft.is_dry() == (index < island.dry_weeks) }
-}
-
-pub data Progress { current: Game? = none, best: Int = 0, best_unaided: Int = 0 }
-pub Progress is Json
-
-pub fn Progress.record(edit self, played: Game, listed: [Word]) {
-  score = played.replay(listed)?.dry_weeks else 0
-  @best = max(@best, score)
-  if played.hinted_weeks.is_empty() { @best_unaided = max(@best_unaided, score) }
-  @current = played
 }

@@ -41,14 +41,3 @@ test "a flooded game is replayed, but not one that goes on after the flood" {
   played.laid.push("REEDS")
   expect played.replay(listed) is none
 }
-
-test "weeks after a hint don't count as unaided, and a new game keeps the records" {
-  var played = Game { title: "", laid: ["ETHER", "TENSE", "ABOUT", "CABBY"] }
-  var progress = Progress {}
-  progress.record(played, listed)
-  played.hinted_weeks.push(2)
-  played.laid.push("REEDS")
-  progress.record(played, listed)
-  progress.record(Game.open("Next", 1, listed), listed)
-  expect (progress.best, progress.best_unaided) == (2, 1)
-}
