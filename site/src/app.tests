@@ -52,6 +52,34 @@ test "the keys show which letters lift, and which lead nowhere" {
   expect shown(tab, ".typed .bundle text") == "Q"
 }
 
+test "the green keys are for the column that's being typed over" {
+  tab = open_sample()
+  spell(tab, "c")
+  expect shown(tab, ".lifts") == ""
+  spell(tab, "a")
+  expect shown(tab, ".message") == "Green keys make a word in column 3."
+
+  // EON and YON are words too, but no listed word starts with CAE or CAY.
+  expect shown(tab, ".lifts") == "W|T|I|S|D|C"
+  spell(tab, "b")
+  expect shown(tab, ".lifts") == "B"
+  expect tab.attribute("B", "title") == "Lifts this column"
+  expect tab.attribute("L", "title") == "Lets this column sag"
+  expect tab.attribute("P", "title") == "Leads to no unused word"
+}
+
+test "a key fades if it leads only to used words, even ones that have rotted" {
+  tab = open_sample()
+  spell(tab, "abo")
+  expect shown(tab, ".key:not(.dead-end, .erase)") == "R|D|V"
+  tab.press("escape")
+  play(tab, "cabby")
+  spell(tab, "eth")
+  expect shown(tab, ".key:not(.dead-end, .erase)") == "I|O"
+  spell(tab, "e")
+  expect shown(tab, ".trouble") == "No unused word starts with ETHE."
+}
+
 test "short, unknown and used words are refused" {
   tab = open_sample()
   play(tab, "cab")

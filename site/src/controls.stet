@@ -1,6 +1,6 @@
 // The keyboard, and the lines above it that say what a word would do.
 import icons { Icon }
-import ./rules/floor { Column, columns }
+import ./rules/floor { columns }
 import ./rules/hint { most_endangered }
 import ./rules/island { Raft }
 import ./rules/words { Letter }
@@ -9,13 +9,6 @@ import ./session
 const key_rows: List<Text> = ["QWERTYUIOP", "ASDFGHJKL", "ZXCVBNM"]
 
 live would_flood = session.forecast is some(next) and not next.is_dry()
-
-// The letters that carry what's been typed on toward an unused word.
-live next_letters = Set.of(
-  session.completions
-    .filter(word => word.size > session.draft.size)
-    .map(word => word[session.draft.size])
-)
 
 pub fn words_made(raft: Raft) -> Text {
   made = columns.map(column => raft.upright(column)).filter(upright => upright.is_word())
@@ -32,7 +25,7 @@ fn message() -> Text {
     return "{session.typed} makes {words_made(next)}. {ending}"
   }
 
-  if session.completions.is_empty() { return "No unused word starts with {session.typed}." }
+  if not session.keys.can_finish { return "No unused word starts with {session.typed}." }
   if session.draft.is_empty() {
     return "Lay a five-letter word. Columns that read downward as words keep the huts dry."
   }
@@ -60,9 +53,7 @@ pub view Controls() {
   // A click leaves the focus where it was, or Enter would press the same key again.
   <section class="controls" aria-label="Keyboard" on.mousedown={event.prevent_default()}>
     <div class="messages" role="status">
-      <p class="message" class.trouble={@would_flood or session.completions.is_empty()}>
-        {message()}
-      </p>
+      <p class="message" class.trouble={@would_flood or not session.keys.can_finish}>{message()}</p>
       if session.is_hinted { <p class="advice">{hint_message()}</p> }
     </div>
     for row in key_rows {
@@ -86,13 +77,12 @@ pub view Controls() {
 }
 
 view LetterKey(letter: Letter) {
-  lifts = Column.of(session.draft.size) is some(column)
-    and session.home.raft.upright(column).under(letter).is_word()
-  leads_on = @next_letters.has(letter)
+  lifts = session.keys.lifting.has(letter)
+  leads_on = session.keys.onward.has(letter)
 
   <button
     class="plain key"
-    class.lifts={lifts and leads_on}
+    class.lifts={lifts}
     class.dead-end={not leads_on}
     title={
       if not leads_on {

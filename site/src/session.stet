@@ -4,6 +4,7 @@ import storage
 import ./rules/game { Game }
 import ./rules/hint { Hint }
 import ./rules/island { Raft, Refusal }
+import ./rules/keys { Keys }
 import ./rules/progress { Progress }
 import ./rules/words { Letter, Word, listed, word_size }
 
@@ -35,8 +36,7 @@ pub live forecast: Raft? = if @finished is some(word) and @refusal is none {
 pub live is_hinted = @playing.is_hinted()
 pub live advice: Hint? = if @is_hinted { hint.find(@home, listed) } else { none }
 
-// The unused words that begin with what's been typed.
-pub live completions = listed.filter(word => word.starts_with(@typed) and not @home.used.has(word))
+pub live keys = Keys(@home, @typed, listed)
 
 fn todays_game() -> Game {
   today = locale.local_date(Clock.now()) else return random_game()
