@@ -2,9 +2,17 @@ import widgets/toasts
 import ./controls { Controls }
 import ./logbook { Ending, Logbook }
 import ./menu { Menu }
-import ./rules/words { Letter }
+import ./rules/hint
+import ./rules/keys { Keys }
+import ./rules/progress { Progress }
+import ./rules/words { Letter, listed }
 import ./scene { Scene }
 import ./session
+
+// The rules are proved for any list of words, and these three get the whole built-in one.
+claim before Progress.lay(_, _, _, given) { given == listed }
+claim before Keys.new(_, _, given) { given == listed }
+claim before hint.find(_, given) { given == listed }
 
 fn press(event: KeyEvent) {
   if event.ctrl or event.meta or event.alt { return }

@@ -101,6 +101,14 @@ test "a hint lifts the most endangered column, and ends the unaided run" {
   expect shown(tab, ".scores dd") == "1|1|0"
 }
 
+test "the first and last words of the list can be laid, and are still there after a reload" {
+  tab = open_sample()
+  line = "{listed[0]} {listed[listed.size - 1]}"
+  play(tab, line)
+  tab.reload()
+  expect layers_of(tab) == "ABOUT {line}"
+}
+
 test "two tabs share one game, which outlasts a reload" {
   tab = open_sample()
   other = open_tab("/")

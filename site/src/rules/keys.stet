@@ -35,7 +35,9 @@ pub fn Keys.new(island: Island, typed: Str, listed: [Word]) -> Keys {
 }
 
 fn letters_at(column: Column, words: [Word]) -> List<Letter> {
-  claim every letter: Letter { result.has(letter) == any word in words { word[column] == letter } }
+  claim every letter: Letter {
+    result.has(letter) == any word in words { word[column] == letter }
+  }
 
   var found = List<Letter>()
   for word in words {
