@@ -1,30 +1,10 @@
 import test_tabs { BrowserTab, css, open_blank_tab, open_tab, wait }
 import time { Date }
+import ./helpers { layers_of, open_sample, play, shown, spell }
 import ./rules/game { Game }
 import ./rules/words { listed }
 
 with test_tabs
-
-// Opens the page on ABOUT over TENSE over ETHER.
-fn open_sample() -> BrowserTab {
-  tab = open_tab("/")
-  tab.store(:local, "reeds", `{"current":{"title":"Sample","laid":["ETHER","TENSE","ABOUT"]}}`)
-  tab.reload()
-  tab
-}
-
-fn spell(tab: BrowserTab, word: Str) {
-  for letter in word.chars { tab.press("{letter}") }
-}
-
-fn play(tab: BrowserTab, line: Str) {
-  for word in line.words() {
-    spell(tab, word)
-    tab.press("enter")
-  }
-}
-
-fn shown(tab: BrowserTab, selector: Str) -> Text { tab.texts(css(selector)).join("|") }
 
 test "a word is forecast, and then laid as forecast" {
   tab = open_sample()
@@ -194,14 +174,6 @@ test "leaving an island asks first, and today's island is always the same" {
   tab.click("New island")
   tab.click("Today's island")
   expect shown(tab, ".layer text") == opening and tab.count(css(".typed")) == 0
-}
-
-// The three layers on show, oldest first.
-fn layers_of(tab: BrowserTab) -> Text {
-  letters = tab.texts(css(".layer text"))
-  [2, 1, 0]
-    .map(depth => [0, 1, 2, 3, 4].map(column => letters[column * 3 + depth]).join(""))
-    .join(" ")
 }
 
 fn shows_island_of(tab: BrowserTab, day: Str) -> Bool {

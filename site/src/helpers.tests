@@ -1,0 +1,31 @@
+// Steps and questions that the page tests share.
+import test_tabs { BrowserTab, css, open_tab }
+
+// Opens the page on ABOUT over TENSE over ETHER.
+pub fn open_sample() -> BrowserTab {
+  tab = open_tab("/")
+  tab.store(:local, "reeds", `{"current":{"title":"Sample","laid":["ETHER","TENSE","ABOUT"]}}`)
+  tab.reload()
+  tab
+}
+
+pub fn spell(tab: BrowserTab, word: Str) {
+  for letter in word.chars { tab.press("{letter}") }
+}
+
+pub fn play(tab: BrowserTab, line: Str) {
+  for word in line.words() {
+    spell(tab, word)
+    tab.press("enter")
+  }
+}
+
+pub fn shown(tab: BrowserTab, selector: Str) -> Text { tab.texts(css(selector)).join("|") }
+
+// The three layers on show, oldest first.
+pub fn layers_of(tab: BrowserTab) -> Text {
+  letters = tab.texts(css(".layer text"))
+  [2, 1, 0]
+    .map(depth => [0, 1, 2, 3, 4].map(column => letters[column * 3 + depth]).join(""))
+    .join(" ")
+}

@@ -1,0 +1,265 @@
+// Plays generated games on the page, and compares what it shows with a plain version of the game.
+// That's written from README.md, and must share no code with rules/, or a slip would be in both.
+import random
+import test_tabs { BrowserTab, css, open_tab, wait }
+import ./helpers { layers_of, play, shown, spell }
+
+with test_tabs
+
+const five_letters: Str = embed "rules/five_letters.txt"
+const three_letters: Str = embed "rules/three_letters.txt"
+const long_words: List<Text> = five_letters.words().list().map(word => "{word}")
+const short_words: List<Text> = three_letters.words().list().map(word => "{word}")
+const keyboard = "QWERTYUIOPASDFGHJKLZXCVBNM"
+const places: [Int; 5] = [0, 1, 2, 3, 4]
+
+// The island in one week. `words` has every layer so far, oldest first.
+data Model { words: List<Text>, floor: List<Int> = [6, 6, 6, 6, 6], huts: List<Int> = [0, 2, 4] }
+
+fn Model.letter(self, depth: Int, column: Int) -> Text {
+  "{Char(@words[@words.size - 1 - depth][column])}"
+}
+
+fn Model.reads(self, column: Int) -> Text {
+  [0, 1, 2].map(depth => @letter(depth, column)).join("")
+}
+
+fn Model.would_read(self, column: Int, letter: u8) -> Text {
+  "{Char(letter)}{@letter(0, column)}{@letter(1, column)}"
+}
+
+fn Model.lifters(self, column: Int) -> List<u8> {
+  keyboard.bytes.filter(letter => short_words.has(@would_read(column, letter)))
+}
+
+fn Model.would_float(self, column: Int, letter: u8) -> Int {
+  change = if short_words.has(@would_read(column, letter)) { 3 } else { -1 }
+  (@floor[column] + change).clamp(0, 8)
+}
+
+fn Model.after(self, word: Str) -> Model {
+  floor = places.map(column => @would_float(column, word[column]))
+  var huts = copy @huts
+  for hut in 0..3 {
+    from = huts[hut]
+    free = [from - 1, from + 1].filter(side => 0 <= side < 5 and not huts.has(side))
+    huts[hut] = ([from] + free).sorted_by(column => floor[column])[0]
+  }
+
+  Model { words: @words + ["{word}"], floor, huts }
+}
+
+fn Model.is_flooded(self) -> Bool { @huts.any(hut => @floor[hut] == 0) }
+
+fn Model.is_made(self, column: Int) -> Bool { short_words.has(@reads(column)) }
+
+fn Model.harvest(self) -> Text {
+  made = places.filter(column => @is_made(column)).map(column => @reads(column))
+  if made.is_empty() { "no words" } else { made.join(", ") }
+}
+
+fn Model.by_danger(self) -> List<Int> {
+  places.sorted_by(column => (@floor[column], not @huts.has(column), column))
+}
+
+fn Model.unused(self) -> List<Text> { long_words.filter(word => not @words.has(word)) }
+
+fn Model.answers(self, column: Int) -> List<Text> {
+  lifters = @lifters(column)
+  @unused().filter(word => lifters.has(word[column]))
+}
+
+// One game, and the records so far. `weeks` has the island as each of the player's words left it.
+data Player {
+  now: Model,
+  weeks: List<Model> = [],
+  hinted: List<Int> = [],
+  best: Int = 0,
+  best_unaided: Int = 0,
+}
+
+fn Player.score(self) -> Int { @weeks.count(week => not week.is_flooded()) }
+
+fn Player.lay(edit self, word: Str) {
+  @now = @now.after(word)
+  @weeks.push(@now)
+  @best = max(@best, @score())
+  @best_unaided = max(@best_unaided, min(@score(), @hinted.first() else @score()))
+}
+
+fn opening_of(tab: BrowserTab) -> Model {
+  Model { words: layers_of(tab).words().list().map(word => "{word}") }
+}
+
+fn expect_island(tab: BrowserTab, island: Model) {
+  expect layers_of(tab) == island.words[island.words.size - 3..].join(" ")
+  expect shown(tab, ".gauge text") == island.floor.map(level => "{level}").join("|")
+  expect tab.count(css(".pip.filled")) == island.floor.sum()
+  expect tab.attribute(css(".worst"), "transform")
+    == "translate({island.by_danger()[0] * 88 - 176} 428)"
+  made = places.filter(column => island.is_made(column))
+  expect tab.texts(css(".lifted .layer text")).join("")
+    == made.map(column => island.reads(column)).join("")
+  expect tab.count(css(".soaked")) == island.huts.count(hut => island.floor[hut] == 0)
+  expect tab.count(css(".worried")) == island.huts.count(hut => island.floor[hut] == 1)
+  spoken = places.map(column => {
+    kind = if made.has(column) { "a word" } else { "not a word" }
+    hut = if island.huts.has(column) { ", with a hut" } else { "" }
+    "Column {column + 1}: {island.reads(column)}, {kind}, buoyancy {island.floor[column]}{hut}."
+  })
+
+  expect tab.attribute(css(".scene"), "aria-label") == spoken.join(" ")
+}
+
+fn expect_game(tab: BrowserTab, player: Player) {
+  expect_island(tab, player.now)
+  expect shown(tab, ".scores dd") == "{player.score()}|{player.best}|{player.best_unaided}"
+  rows = player.weeks.reversed()
+  expect tab.texts(css(".when")) == List.filled_by(rows.size, i => "Week {rows.size - i}")
+  expect tab.texts(css(".tiles b")) == rows.flat_map(week => places.map(at => week.letter(0, at)))
+  expect tab.texts(css(".harvest")) == rows.map(week => week.harvest())
+  expect tab.texts(css(".made"))
+    == rows.flat_map(week => places.filter(at => week.is_made(at)).map(at => week.letter(0, at)))
+  expect tab.count(css(".ending")) == if player.now.is_flooded() { 1 } else { 0 }
+  is_advised = player.hinted.has(player.weeks.size)
+  expect tab.count(css(".advice")) == if is_advised { 1 } else { 0 }
+}
+
+// The keys and the slots, with `typed` on its way to being a word.
+fn expect_draft(tab: BrowserTab, island: Model, typed: Str) {
+  at = typed.size
+  ways = island.unused().filter(word => at < 5 and word.starts_with(typed))
+  onward = keyboard.bytes.filter(letter => ways.any(word => word[at] == letter))
+  green = onward.filter(letter => short_words.has(island.would_read(at, letter)))
+  expect tab.texts(css(".key:not(.dead-end, .erase)")) == onward.map(letter => "{Char(letter)}")
+  expect tab.texts(css(".lifts")) == green.map(letter => "{Char(letter)}")
+  expect tab.texts(css(".typed .bundle text")).join("") == typed
+  expect tab.texts(css(".outlook")) == places.map(column => if column < at {
+    "{island.would_read(column, typed[column])} → {island.would_float(column, typed[column])}"
+  } else {
+    island.lifters(column).size.with_noun("word", "words")
+  })
+
+  rising = places[..at].filter(column => island.lifters(column).has(typed[column]))
+  expect tab.texts(css(".typed.lifted .bundle text"))
+    == rising.map(column => "{Char(typed[column])}")
+}
+
+fn expect_forecast(tab: BrowserTab, island: Model, word: Str) {
+  expect_draft(tab, island, word)
+  next = island.after(word)
+  ending = if next.is_flooded() { "A hut would flood!" } else { "Everyone stays dry." }
+  expect shown(tab, ".message") == "{word} makes {next.harvest()}. {ending}"
+  expect tab.count(css(".trouble")) == if next.is_flooded() { 1 } else { 0 }
+  for hut in 0..3 {
+    arrow = ["←", "", "→"][next.huts[hut] - island.huts[hut] + 1]
+    expect shown(tab, ":nth-child({hut + 1} of .hut) > .heading") == arrow
+  }
+}
+
+// Asks for a hint, and returns the word that it names.
+fn take_hint(tab: BrowserTab, edit player: Player) -> Text? {
+  tab.click("Hint")
+  if not player.hinted.has(player.weeks.size) { player.hinted.push(player.weeks.size) }
+  island = player.now
+  worst = island.by_danger()[0]
+  column = island.by_danger().first_where(other => not island.answers(other).is_empty()) else {
+    expect shown(tab, ".advice") == "No unused word can lift any column this week."
+    return none
+  }
+
+  word = tab.texts(css(".typed .bundle text")).join("")
+  expect shown(tab, ".advice")
+    == if column == worst {
+      "Hint: {word} lifts column {column + 1}, the most endangered."
+    } else {
+      "No unused word lifts column {worst + 1}, but {word} lifts column {column + 1}."
+    }
+
+  answers = island.answers(column)
+  expect answers.has(word)
+  expect not island.after(word).is_flooded()
+    or answers.all(other => island.after(other).is_flooded())
+  word
+}
+
+fn expect_ending(tab: BrowserTab, player: Player) {
+  weeks = player.score().with_noun("week", "weeks")
+  outcome = "{weeks} dry, with {player.hinted.size.with_noun("hint", "hints")}"
+  expect shown(tab, ".ending h2") == outcome
+  expect shown(tab, ".ending p").contains("in week {player.weeks.size},")
+  tab.click("Copy result")
+  rows = player.weeks.map(
+    week => places
+      .map(column => {
+        if week.is_made(column) { "🟩" } else if week.floor[column] == 0 { "🟦" } else { "🟫" }
+      })
+      .join("")
+  )
+
+  expect tab.copied()
+    == "A Fresh Floor of Reeds\n{shown(tab, "hgroup p")}: {outcome}\n{rows.join("\n")}"
+}
+
+// Most moves are careless words, so that games reach their floods.
+fn take_turn(tab: BrowserTab, edit player: Player, edit rng: random.Rng) {
+  match rng.below(12) {
+    0 => tab.reload()
+    1 => {
+      word = player.now.words[rng.below(player.now.words.size)]
+      cut = rng.below(5)
+      spell(tab, word[..cut])
+      expect_draft(tab, player.now, word[..cut])
+      spell(tab, word[cut..])
+      tab.press("enter")
+      expect shown(tab, ".message") == "{word} has been used, and can't return."
+      expect tab.is_disabled("Lay the reeds") and tab.count(css(".heading")) == 0
+      tab.press("escape")
+    }
+    2 | 3 => if take_hint(tab, edit player) is some(word) {
+      expect_forecast(tab, player.now, word)
+      if rng.chance(0.5) {
+        tab.click("Lay the reeds")
+        player.lay(word)
+      } else {
+        tab.click("Clear")
+      }
+    }
+    else => {
+      word = rng.choice(player.now.unused()) else panic("no word is left")
+      cut = rng.below(5)
+      spell(tab, word[..cut])
+      expect_draft(tab, player.now, word[..cut])
+      spell(tab, word[cut..])
+      expect_forecast(tab, player.now, word)
+      tab.press("enter")
+      player.lay(word)
+    }
+  }
+}
+
+// Each seed takes a few seconds. Widen the range for a longer search.
+test "the page agrees with a plain version, through two games played from two tabs" {
+  set_time_limit(120s)
+  seed = each(0..12)
+  wait(24h * seed)
+  var rng = random.new(seed)
+  tabs = [open_tab("/"), open_tab("/")]
+  var player = Player { now: opening_of(tabs[0]) }
+  for _ in 0..2 {
+    while not player.now.is_flooded() {
+      take_turn(tabs[rng.below(2)], edit player, edit rng)
+      expect_game(tabs[rng.below(2)], player)
+    }
+
+    expect_ending(tabs[0], player)
+    tabs[0].click("Build another island")
+    player = Player {
+      now: opening_of(tabs[0]),
+      best: player.best,
+      best_unaided: player.best_unaided,
+    }
+
+    expect_game(tabs[1], player)
+  }
+}
