@@ -21,6 +21,27 @@ test "a word is forecast, and then laid as forecast" {
   expect shown(tab, ".scores dd") == "1|1|1"
 }
 
+test "an arrow is on the side that its hut would slide to, and points that way" {
+  tab = open_sample()
+
+  // FIZZY lifts only the first column, and DELTA only the last.
+  spell(tab, "fizzy")
+  expect shown(tab, ":nth-child(1 of .hut) > .heading") == "→"
+  expect tab.attribute(css(".heading"), "x") == "42"
+  tab.press("escape")
+  spell(tab, "delta")
+  expect shown(tab, ":nth-child(3 of .hut) > .heading") == "←"
+  expect tab.attribute(css(".heading"), "x") == "-42"
+}
+
+test "Backspace erases one letter, and the browser's shortcuts type none" {
+  tab = open_sample()
+  spell(tab, "cab")
+  tab.press("backspace")
+  for key in ["ctrl+e", "alt+e", "meta+e", "7", "left"] { tab.press(key) }
+  expect shown(tab, ".typed .bundle text") == "C|A"
+}
+
 test "the keys show which letters lift, and which lead nowhere" {
   tab = open_sample()
   expect shown(tab, ".lifts") == "E|R|T|O|P|S|F|H|C|V|B|M"
@@ -79,6 +100,17 @@ test "a hint lifts the most endangered column, and ends the unaided run" {
   tab.press("enter")
   expect tab.texts(css(".gauge text"))[0] == "8" and tab.count(css(".advice")) == 0
   expect shown(tab, ".scores dd") == "1|1|0"
+}
+
+test "the unaided run stays ended, however long ago the hint was" {
+  tab = open_sample()
+  play(tab, "cabby")
+  tab.click("Hint")
+  tab.click("Clear")
+  play(tab, "reeds fizzy")
+  tab.reload()
+  play(tab, "dizzy fuzzy")
+  expect shown(tab, ".scores dd") == "5|5|1"
 }
 
 test "the first and last words of the list can be laid, and are still there after a reload" {
@@ -247,6 +279,8 @@ test "columns are drawn at their heights, with the huts on top and the worst one
   expect style_of(tab, ".pile:nth-child(2)").contains("translate(-176px, 182px)")
   expect style_of(tab, ".pile:nth-child(3)").contains("translate(-88px, 218px)")
   expect style_of(tab, ".pile + .hut").contains("translate(-88px, 218px)")
+  expect style_of(tab, ":nth-child(2 of .hut)").contains("translate(0px, 218px)")
+  expect style_of(tab, ":nth-child(3 of .hut)").contains("translate(176px, 218px)")
   expect tab.attribute(css(".worst"), "transform") == "translate(-88 428)"
 }
 
@@ -261,6 +295,16 @@ test "a hint says when the worst column can't be lifted, or none can" {
   play(other, "clean")
   other.click("Hint")
   expect shown(other, ".advice").starts_with("No unused word lifts column 2, but ")
+}
+
+test "a hint is found even when the only answers are at the end of the list" {
+  tab = open_tab("/")
+  tab.store(:local, "reeds", `{"current":{"title":"Late","laid":["ABOUT","UNDER","OCEAN"]}}`)
+
+  // Only YOU ends in OU.
+  tab.click("Hint")
+  advice = shown(tab, ".advice")
+  expect advice.starts_with("Hint: Y") and advice.ends_with("lifts column 1, the most endangered.")
 }
 
 test "a hint that's asked for twice counts once in the copied result" {
