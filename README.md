@@ -10,25 +10,65 @@ Type or tap a word, see what it would do, and press Enter. Backspace erases, and
 
 It's written in Stet, whose pages are experimental. The rules are in site/src/rules/, the state is in site/src/session.stet, and the other files there are views.
 
+## An open question
+
+Should a daily *puzzle* never come again? Each day's three layers are its own, but the bottom one rots at the first move, and a few days a year have the same top two as an earlier day. Ruling that out would mean choosing openings another way, which changes how hard they are.
+
 ## The rules
 
-These are proved:
+### Proved
+
+Playing:
 
 - Laying a word removes exactly the oldest layer, and the three layers are always the newest three words.
-- A used word never returns. A word is accepted just when it's on the list given, it's unused, and no hut has flooded. A refusal changes nothing.
-- A column's buoyancy changes only by its own three letters: up 3 if they count as a word, to at most 8, and otherwise down 1, to at least 0.
-- A hut moves at most one column a week, only to a soggier one, and never shares a column.
+- A used word never returns. A word is accepted just when it's listed, it's unused, and no hut has flooded. A refusal gives a true reason, and changes nothing.
+- An island starts with every column at 6, and huts on the first, third and fifth.
+- A column's buoyancy changes only by its own three letters: up 3 if they count as a word, to at most 8, and otherwise down 1, to at least 0. So only a column at 1 or 0 that makes no word can be under water next week.
+- The huts go in turn from the left. Each takes the soggiest of its own column and the free ones beside it. In a tie it stays if it can, and otherwise goes left. Huts never share a column.
 - Each word laid scores a week, except one that leaves a hut on a column at 0.
-- If any unused word of the list given would lift the most endangered column, the hint names one. It floods a hut only if every such word would. The most endangered column is the lowest, and in a tie, one with a hut.
 
-These are only tested:
+Help:
 
-- The three letters that count as a word are exactly those on the short list.
-- Huts do slide when they can. They go in turn from the left, and go left in a tie.
-- If nothing lifts the most endangered column, the hint helps the lowest one that it can.
-- Openings, saving, best scores, and what the page shows, including that it gives the rules the built-in list.
+- The most endangered column is the lowest. In a tie, it's one with a hut, and then the leftmost.
+- If any unused word would lift that column, the hint names one. Otherwise it names one for a column that's in as much danger as any that can be lifted, and there's no hint only if none can be.
+- A hint floods a hut only if every unused word that lifts its column would.
+- A key fades just when it leads to no unused word. Any other key is green just when it lifts the column that's being typed over.
 
-The lists were written for this game, and have about 4,300 five-letter words and 600 three-letter ones, so some real words are missing. Keys fade when they lead to no listed word.
+Saving and scores:
+
+- A saved game is resumed just when it's legal: it has three or more words, all listed, none twice, and none after a flood. Its island is the one that those words make.
+- The logbook has a row for each word that the player laid, with the island as that word left it. Its last row is the present island, and its dry rows are the score. The copied result is made from the same rows.
+- Laying a word raises "Best" to the game's score, if that's higher. It does the same for "Best unaided" only if the game has had no hint. A hint or a new island changes neither.
+- A word or a hint keeps all of the game's earlier words and hints. If the saved game's words are no longer those that the player saw, as when another tab has just moved, it does nothing.
+
+Openings:
+
+- Every opening is three different listed words, and so is a legal game.
+- Two days have different openings if they're fewer days apart than the list has words, which is over eleven years.
+
+### Where the proofs stop
+
+- They're about the functions in site/src/rules/, for any word list, and for calls that return. They don't say that nothing panics, or that the search for an opening ends.
+- It's proved that the page gives the whole built-in list to laying, the keys and the hint. That relies on Stet's experimental model of a page. Nothing else is proved of session.stet or the views.
+- They take for granted which three letters count as a word, and the rule about days needs a list with no repeats.
+- A browser has no lock on its storage, so of two tabs that save within a few milliseconds, one may still lose its move.
+
+### Checked at run time
+
+- At least three columns of an opening have a letter that would lift them. Each opening is checked, and drawn again until that's so.
+- The page panics, in place of drawing an island, if the game that it's given isn't legal.
+
+### Only tested
+
+- The three letters that count as a word are exactly those on the short list, and neither list has repeats. Every case is tried.
+- What the page shows and does. site/src/model.tests plays 24 games from two tabs, and compares the island, keys, arrows, forecast, hint, logbook, scores and copied result with a plain version that shares no code with the rules.
+- The page gives the built-in list to openings, resuming and refusals too.
+- Today's island goes by the player's own date, and is the same for everyone on that date. A game that has begun is kept overnight.
+- A save is read back whole, a damaged game gives way to today's island, and play goes on if the browser can't save.
+- A hint is counted once for each week in which it's asked for, even if there's no word to name.
+- Among the words that the rules allow it, the hint prefers one that leaves the island in better shape. That has one example.
+
+The lists were written for this game, and have about 4,300 five-letter words and 600 three-letter ones, so some real words are missing.
 
 ## Stet's parts
 
