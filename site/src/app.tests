@@ -297,6 +297,18 @@ test "a hint says when the worst column can't be lifted, or none can" {
   expect shown(other, ".advice").starts_with("No unused word lifts column 2, but ")
 }
 
+test "a hint saves a hut before it lifts a sunken column that no hut can reach" {
+  tab = open_sample()
+  play(tab, "omits bezel gripe suite doffs stoat unbox tarry crone sedge shady aspic")
+
+  // The huts are on the last three columns, and no word lifts both the first and the fifth.
+  expect shown(tab, ".gauge text") == "0|8|8|3|1"
+  tab.click("Hint")
+  expect shown(tab, ".message").ends_with("Everyone stays dry.")
+  expect shown(tab, ".advice").ends_with("lifts column 5, the most endangered.")
+  expect tab.attribute(css(".worst"), "transform") == "translate(176 428)"
+}
+
 test "a hint is found even when the only answers are at the end of the list" {
   tab = open_tab("/")
   tab.store(:local, "reeds", `{"current":{"title":"Late","laid":["ABOUT","UNDER","OCEAN"]}}`)
