@@ -52,11 +52,9 @@ pub fn find(island: Island, choices: [Word]) -> Hint? {
     }
   }
 
-  // A hint never floods a hut if another answer for its column would keep everyone dry.
+  // A hint floods a hut only if every unused word would.
   claim if result is some(hint) and not island.raft.after(hint.word).is_dry() {
-    not any other in choices {
-      is_answer(island, other, hint.column) and island.raft.after(other).is_dry()
-    }
+    every other in choices { island.used.has(other) or not island.raft.after(other).is_dry() }
   }
 
   first = most_endangered(island.raft)
