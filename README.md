@@ -29,9 +29,10 @@ Playing:
 
 Help:
 
-- The most endangered column is the lowest. In a tie, it's one with a hut, and then the leftmost.
+- A column is critical if it's at 1 or 0, with a hut on it or beside it. A word keeps everyone dry just when it lifts every critical column.
+- The most endangered column is the lowest critical one, or else the lowest of all. In a tie, it's one with a hut, and then the leftmost.
 - If any unused word would lift that column, the hint names one. Otherwise it names one for a column that's in as much danger as any that can be lifted, and there's no hint only if none can be.
-- A hint floods a hut only if every unused word that lifts its column would.
+- A hint floods a hut only if every unused word would.
 - A key fades just when it leads to no unused word. Any other key is green just when it lifts the column that's being typed over.
 
 Saving and scores:

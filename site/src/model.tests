@@ -59,7 +59,11 @@ fn Model.harvest(self) -> Text {
 }
 
 fn Model.by_danger(self) -> List<Int> {
-  places.sorted_by(column => (@floor[column], not @huts.has(column), column))
+  reached = @huts.flat_map(hut => [hut - 1, hut, hut + 1])
+  places.sorted_by(column => {
+    can_wait = @floor[column] > 1 or not reached.has(column)
+    (can_wait, @floor[column], not @huts.has(column), column)
+  })
 }
 
 fn Model.unused(self) -> List<Text> { long_words.filter(word => not @words.has(word)) }
@@ -176,10 +180,9 @@ fn take_hint(tab: BrowserTab, edit player: Player) -> Text? {
       "No unused word lifts column {worst + 1}, but {word} lifts column {column + 1}."
     }
 
-  answers = island.answers(column)
-  expect answers.has(word)
+  expect island.answers(column).has(word)
   expect not island.after(word).is_flooded()
-    or answers.all(other => island.after(other).is_flooded())
+    or island.unused().all(other => island.after(other).is_flooded())
   word
 }
 

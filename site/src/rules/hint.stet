@@ -1,27 +1,36 @@
 // Which column is in most danger, and which word would help it.
-import ./floor { Column, columns, full_buoyancy }
+import ./floor { Column, columns, full_buoyancy, sag }
 import ./island { Island, Raft }
 import ./words { Word }
 
 pub data Hint { word: Word, column: Column }
 
-// The lower this is, the greater the danger. A hut breaks a tie between two columns.
-fn safety(raft: Raft, column: Column) -> Int {
-  2 * raft.floor[column] + (if raft.huts.has(column) { 0 } else { 1 })
+// The column is about to go under, and a hut stands on it or could slide onto it.
+fn is_critical(raft: Raft, column: Column) -> Bool {
+  raft.floor[column] <= sag and raft.huts.any(hut => (hut - column).abs() <= 1)
 }
 
-// Column `a` is lower than `b`, or is as low and is the only one of them with a hut.
+pub proof fn critical_columns_decide_floods(raft: Raft, word: Word) {
+  claim raft.after(word).is_dry() == every column: Column {
+    if is_critical(raft, column) { raft.after(word).upright(column).is_word() }
+  }
+}
+
+// The lower this is, the greater the danger. A hut breaks a tie between two columns.
+fn safety(raft: Raft, column: Column) -> (Bool, Int, Bool) {
+  (not is_critical(raft, column), raft.floor[column], not raft.huts.has(column))
+}
+
+// Column `a` is the only one of the two that's critical. Or else it's lower than `b`, or is as low
+// and is the only one with a hut.
 spec fn is_worse(raft: Raft, a: Column, b: Column) -> Bool {
+  if is_critical(raft, a) != is_critical(raft, b) { return is_critical(raft, a) }
   raft.floor[a] < raft.floor[b]
     or (raft.floor[a] == raft.floor[b] and raft.huts.has(a) and not raft.huts.has(b))
 }
 
 pub fn most_endangered(raft: Raft) -> Column {
-  claim every other: Column { raft.floor[result] <= raft.floor[other] }
-  claim every hut in raft.huts {
-    raft.floor[result] < raft.floor[hut] or raft.huts.has(result)
-  }
-
+  claim every other: Column { not is_worse(raft, other, result) }
   claim every other: Column {
     if other < result { is_worse(raft, result, other) }
   }
@@ -54,10 +63,24 @@ pub fn find(island: Island, choices: [Word]) -> Hint? {
 
   // A hint floods a hut only if every unused word would.
   claim if result is some(hint) and not island.raft.after(hint.word).is_dry() {
-    every other in choices { island.used.has(other) or not island.raft.after(other).is_dry() }
+    every other in choices {
+      island.used.has(other) or not island.raft.after(other).is_dry()
+    }
   }
 
   first = most_endangered(island.raft)
+
+  // If `first` is critical, only its answers can keep everyone dry. If it isn't, every word does.
+  prove every word in choices {
+    if is_critical(island.raft, first) {
+      if island.raft.after(word).is_dry() { island.raft.after(word).upright(first).is_word() }
+    } else {
+      island.raft.after(word).is_dry()
+    }
+  } by {
+    critical_columns_decide_floods(island.raft, word)
+  }
+
   if best_word(island, choices, first) is some(word) { return Hint { word, column: first } }
   for column in by_danger(island.raft) {
     if best_word(island, choices, column) is some(word) { return Hint { word, column } }

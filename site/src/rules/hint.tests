@@ -10,6 +10,13 @@ test "the lowest column is in most danger, then one with a hut, then the leftmos
   expect most_endangered(Raft { ..raft, floor: [3, 2, 2, 2, 2] }) == 2
 }
 
+test "a column that no hut can reach waits for one that would flood a hut" {
+  raft = Raft { ..sample().raft, huts: [2, 3, 4] }
+  expect most_endangered(Raft { ..raft, floor: [0, 8, 8, 8, 1] }) == 4
+  expect most_endangered(Raft { ..raft, floor: [1, 1, 8, 8, 8] }) == 1
+  expect most_endangered(Raft { ..raft, floor: [0, 8, 8, 8, 2] }) == 0
+}
+
 test "a hint passes over used words, and prefers a word that lifts more" {
   // ETHER would make EAT, but it's one of the layers.
   expect find(sample(), ["ETHER"]) is none
