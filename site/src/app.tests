@@ -344,6 +344,15 @@ test "Enter lays a clicked word, but on a focused button it only presses that" {
   expect shown(tab, ".scores dd") == "1|1|1" and tab.count(css(".typed")) == 5
 }
 
+test "Enter lays a clicked word on an island that has just been built" {
+  tab = open_sample()
+  play(tab, "fizzy dizzy fuzzy jazzy tizzy pizza")
+  tab.click("Build another island")
+  for letter in "CABBY".chars { tab.click("{letter}") }
+  tab.press("enter")
+  expect layers_of(tab).ends_with("CABBY")
+}
+
 test "the game goes on when the browser can't save it" {
   tab = open_sample()
   tab.set_storage_full(true)
