@@ -37,7 +37,7 @@ fn keep_enter(event: KeyEvent) {
 }
 
 view Page() {
-  <main class="dark" on.keydown={press(event)}>
+  <main id="page" class="dark" tabindex="-1" on.keydown={press(event)}>
     <header class="masthead" on.keydown={keep_enter(event)}>
       <hgroup><h1>"A Fresh Floor of Reeds"</h1><p>{session.playing.title}</p></hgroup>
       <dl class="scores">

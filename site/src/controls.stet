@@ -49,9 +49,15 @@ fn show_hint() {
   Window.focus("board")
 }
 
+// A click leaves no button in focus, or Enter would press that in place of laying the word. The
+// whole page takes the focus, since a part of it would be scrolled into view.
+fn release_buttons(event: PointerEvent) {
+  event.prevent_default()
+  Window.focus("page")
+}
+
 pub view Controls() {
-  // A click leaves the focus where it was, or Enter would press the same key again.
-  <section class="controls" aria-label="Keyboard" on.mousedown={event.prevent_default()}>
+  <section class="controls" aria-label="Keyboard" on.mousedown={release_buttons(event)}>
     <div class="messages" role="status">
       <p class="message" class.trouble={@would_flood or not session.keys.can_finish}>{message()}</p>
       if session.is_hinted { <p class="advice">{hint_message()}</p> }

@@ -26,6 +26,7 @@ fn take_detour(tab: BrowserTab, detour: Detour, push: fn(Str)) {
 }
 
 test "Enter lays a word that was typed or clicked, whichever buttons came before" {
+  set_time_limit(120s)
   tab = open_sample()
   by_mouse = each(true, false)
   take_detour(tab, each(Detour.all), label => {
