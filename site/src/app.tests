@@ -269,6 +269,14 @@ test "the page fits a phone, and the keys hold still as messages change" {
   expect not tab.overflows_horizontally(css("html"))
 }
 
+test "a hint can be read on a phone that's held sideways" {
+  tab = open_sample()
+  tab.resize(740, 360)
+  tab.click("Hint")
+  advice = tab.bounding_box(css(".advice"))
+  expect advice.y >= 0.0 and advice.y + advice.height <= 360.0
+}
+
 fn style_of(tab: BrowserTab, selector: Str) -> Text {
   tab.attribute(css(selector), "style") else ""
 }
