@@ -1,4 +1,4 @@
-// Whatever the player did before, and however they spell a word, one press of Enter lays it.
+// Where the focus goes, and what that does to Enter and to the page's scrolling.
 import test_tabs { BrowserTab, css }
 import ./helpers { layers_of, open_sample, play, spell }
 
@@ -41,4 +41,19 @@ test "Enter lays a word that was typed or clicked, whichever buttons came before
 
   tab.press("enter")
   expect layers_of(tab).ends_with("CABBY") and tab.count(css("dialog")) == 0
+}
+
+test "no button of the keyboard scrolls the page from under a finger, in any shape of window" {
+  set_time_limit(120s)
+  (width, height) = each((320, 568), (568, 320), (740, 360), (1280, 500))
+  tab = open_sample()
+  tab.resize(width, height)
+
+  for label in ["Q", "Erase", "Hint", "Clear", "Hint", "Lay the reeds"] {
+    // This scrolls the button into view, as the player would.
+    tab.hover(label)
+    before = tab.bounding_box(css(".scene"))
+    tab.click(label)
+    expect tab.bounding_box(css(".scene")) == before
+  }
 }
