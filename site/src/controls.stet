@@ -43,21 +43,17 @@ fn hint_message() -> Text {
   "No unused word lifts column {worst + 1}, but {found.word} lifts column {found.column + 1}."
 }
 
-// The board takes the focus back, so that Enter lays the word and doesn't ask for it again.
+// While a button has the focus, Enter presses that in place of laying the word. The whole page
+// takes the focus, since a part of it would be scrolled into view.
+fn focus_page() { Window.focus("page") }
+
 fn show_hint() {
   session.ask_for_hint()
-  Window.focus("board")
-}
-
-// A click leaves no button in focus, or Enter would press that in place of laying the word. The
-// whole page takes the focus, since a part of it would be scrolled into view.
-fn release_buttons(event: PointerEvent) {
-  event.prevent_default()
-  Window.focus("page")
+  focus_page()
 }
 
 pub view Controls() {
-  <section class="controls" aria-label="Keyboard" on.mousedown={release_buttons(event)}>
+  <section class="controls" aria-label="Keyboard" on.mousedown.prevent={focus_page()}>
     <div class="messages" role="status">
       <p class="message" class.trouble={@would_flood or not session.keys.can_finish}>{message()}</p>
       if session.is_hinted { <p class="advice">{hint_message()}</p> }
