@@ -361,6 +361,15 @@ test "Enter lays a clicked word on an island that has just been built" {
   expect layers_of(tab).ends_with("CABBY")
 }
 
+test "Enter that's held on Hint doesn't go on to lay the hinted word" {
+  tab = open_sample()
+  tab.focus("Hint")
+  tab.key_down("enter")
+  tab.key_repeat("enter")
+  tab.key_up("enter")
+  expect layers_of(tab) == "ETHER TENSE ABOUT" and tab.count(css(".typed")) == 5
+}
+
 test "the game goes on when the browser can't save it" {
   tab = open_sample()
   tab.set_storage_full(true)
