@@ -57,3 +57,17 @@ test "no button of the keyboard scrolls the page from under a finger, in any sha
     expect tab.bounding_box(css(".scene")) == before
   }
 }
+
+test "holding Enter lays a word only where one press would, wherever the focus is" {
+  set_time_limit(120s)
+  tab = open_sample()
+  spell(tab, "cabby")
+  target = each("How to play", "New island", "Q", "Erase", "Hint", "Clear", "Lay the reeds", "")
+  if target != "" { tab.focus(target) }
+  tab.key_down("enter")
+  for _ in 0..each(0..4) { tab.key_repeat("enter") }
+  tab.key_up("enter")
+  tab.reload()
+  lays = target == "Lay the reeds" or target == ""
+  expect layers_of(tab) == if lays { "TENSE ABOUT CABBY" } else { "ETHER TENSE ABOUT" }
+}
