@@ -17,7 +17,8 @@ claim before hint.find(_, given) { given == listed }
 fn press(event: KeyEvent) {
   if event.ctrl or event.meta or event.alt { return }
   match event.key {
-    "Enter" => session.lay()
+    // A key that was held on a button goes on repeating after the button has given up the focus.
+    "Enter" => if not event.repeat { session.lay() }
     "Backspace" => session.erase()
     "Escape" => session.clear()
     else => {
