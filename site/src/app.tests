@@ -166,6 +166,18 @@ test "a hint doesn't wipe out another tab's word" {
   expect layers_of(tab) == "TENSE ABOUT CABBY" and tab.count(css(".advice")) == 1
 }
 
+test "an old ending doesn't wipe out the game that another tab has begun" {
+  tab = open_sample()
+  play(tab, "fizzy dizzy fuzzy jazzy tizzy pizza")
+  move_unheard(tab, other => {
+    other.click("Build another island")
+    play(other, "cabby")
+  })
+
+  tab.click("Build another island")
+  expect layers_of(tab).ends_with("CABBY")
+}
+
 test "a damaged game gives way to today's island" {
   tab = open_tab("/")
   tab.store(:local, "reeds", `{"current":{"title":"Bad","laid":["ETHER"]},"best":4}`)
