@@ -178,6 +178,28 @@ test "an old ending doesn't wipe out the game that another tab has begun" {
   expect layers_of(tab).ends_with("CABBY")
 }
 
+test "no move in a tab that's behind changes the save" {
+  set_time_limit(120s)
+  tab = open_sample()
+  move = each("Lay the reeds", "Hint", "Today's island", "A random island", "Build another island")
+  is_over = move == "Build another island"
+  if is_over { play(tab, "fizzy dizzy fuzzy jazzy tizzy pizza") } else { spell(tab, "reeds") }
+  if move == "Today's island" or move == "A random island" { tab.click("New island") }
+  (leaves, line) = each((false, "cabby"), (true, ""), (true, "cabby"))
+  move_unheard(tab, other => {
+    if leaves or is_over {
+      other.click("New island")
+      other.click("Today's island")
+    }
+
+    play(other, line)
+  })
+
+  newest = tab.stored(:local, "reeds")
+  tab.click(move)
+  expect tab.stored(:local, "reeds") == newest
+}
+
 test "a damaged game gives way to today's island" {
   tab = open_tab("/")
   tab.store(:local, "reeds", `{"current":{"title":"Bad","laid":["ETHER"]},"best":4}`)
