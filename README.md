@@ -40,7 +40,8 @@ Saving and scores:
 - A saved game is resumed just when it's legal: it has three or more words, all listed, none twice, and none after a flood. Its island is the one that those words make.
 - The logbook has a row for each word that the player laid, with the island as that word left it. Its last row is the present island, and its dry rows are the score. The copied result is made from the same rows.
 - Laying a word raises "Best" to the game's score, if that's higher. It does the same for "Best unaided" only if the game has had no hint. A hint or a new island changes neither.
-- A word or a hint keeps all of the game's earlier words and hints. If the saved game's words are no longer those that the player saw, as when another tab has just moved, it does nothing.
+- A word or a hint keeps all of the game's earlier words and hints.
+- If the saved game's words are no longer those that the player saw, as when another tab has just moved, then a word, a hint or a new island does nothing.
 
 Openings:
 

@@ -409,4 +409,7 @@ test "the game goes on when the browser can't save it" {
   tab.set_storage_full(true)
   play(tab, "cabby reeds")
   expect shown(tab, ".scores dd") == "2|2|2"
+  tab.click("New island")
+  tab.click("Today's island")
+  expect shown(tab, ".scores dd") == "0|2|2"
 }

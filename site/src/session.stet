@@ -50,8 +50,8 @@ fn random_game() -> Game {
 
 pub fn begin(is_todays: Bool) {
   opening = if is_todays { todays_game() } else { random_game() }
-  @saved.change(it => it.begin(opening))
-  clear()
+  seen = @playing
+  if @saved.change(it => it.begin(seen, opening, listed)) { clear() }
 }
 
 pub fn add_letter(letter: Letter) {

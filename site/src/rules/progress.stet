@@ -24,10 +24,15 @@ pub fn Progress.resumed(self, fallback: Game, listed: [Word]) -> Game {
   fallback
 }
 
-pub fn Progress.begin(edit self, opening: Game) {
-  claim @current == opening and @best == old @best and @best_unaided == old @best_unaided
+// `seen` is the game on the player's screen, and is the only one that they've chosen to leave.
+pub fn Progress.begin(edit self, seen: Game, opening: Game, listed: [Word]) -> Bool {
+  claim result == ((old self).resumed(seen, listed).laid == seen.laid)
+  claim if result { @current == opening } else { identical(self, old self) }
+  claim @best == old @best and @best_unaided == old @best_unaided
 
+  if @resumed(seen, listed).laid != seen.laid { return false }
   @current = opening
+  true
 }
 
 spec fn score_of(laid: [Word]) -> Int {
@@ -36,8 +41,8 @@ spec fn score_of(laid: [Word]) -> Int {
   laid.size - 3 - (if raft_of(laid).is_dry() { 0 } else { 1 })
 }
 
-// `seen` is the game on the player's screen. If another tab has laid a word since, or left the
-// island, the forecast that they went by no longer holds, and the word isn't laid.
+// If another tab has laid a word since the game was `seen`, or left the island, the forecast that
+// the player went by no longer holds, and the word isn't laid.
 pub fn Progress.lay(edit self, seen: Game, word: Word, listed: [Word]) -> Bool {
   spec before = (old self).resumed(seen, listed)
   spec laid = before.laid + [word]

@@ -15,14 +15,14 @@ test "weeks after a hint don't count as unaided, and a new game keeps the record
   progress.play("REEDS")
   expect (progress.best, progress.best_unaided) == (2, 1)
   progress.play("FIZZY DIZZY")
-  progress.begin(Game.open("Next", 1, listed))
+  expect progress.begin(progress.playing(), Game.open("Next", 1, listed), listed)
   expect (progress.best, progress.best_unaided) == (4, 1)
 }
 
 test "a hint in one game doesn't count against the next" {
   var progress = Progress()
   progress.note_hint(sample, listed)
-  progress.begin(sample)
+  expect progress.begin(sample, sample, listed)
   progress.play("CABBY REEDS")
   expect (progress.best, progress.best_unaided) == (2, 2)
 }
