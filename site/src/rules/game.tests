@@ -16,18 +16,12 @@ test "a poor opening is drawn again" {
   }
 }
 
-// When a day only gave a seed, 2027-10-02 and 2028-01-08 both opened on MAGES, AROSE and RELAY.
-test "no two days in a year and a month have the same island" {
+// The bottom layer rots at the first move, so it's the top two that make the puzzle.
+test "no two days in a year and a month have the same puzzle" {
   set_time_limit(120s)
   days = Date { year: 2027, month: 1, day: 1 }.through(Date { year: 2028, month: 1, day: 31 })
-  openings = days.map(day => Game.daily(day, listed).laid)
-  expect Set.of(openings).size == 396
-
-  // The bottom layer rots first, so it's the top two that make the puzzle. A pair can come again by
-  // chance, but seldom, and not within a week.
-  puzzles = openings.map(laid => "{laid[1]} {laid[2]}")
-  expect Set.of(puzzles).size >= 390
-  for day in 7..=puzzles.size { expect Set.of(puzzles[day - 7..day]).size == 7 }
+  puzzles = days.map(day => Game.daily(day, listed).laid[1..].join(" "))
+  expect Set.of(puzzles).size == 396
 }
 
 test "a save that breaks the rules isn't replayed" {
