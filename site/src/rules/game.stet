@@ -32,11 +32,14 @@ pub fn Game.daily(day: Date, listed: [Word]) -> Game {
   Game { title: "Island of {day}", laid: opening_on(first, edit rng, listed) }
 }
 
-pub proof fn each_day_has_its_own_island(a: Date, b: Date, listed: [Word]) {
+// The days still differ after the first word, whatever it is, when their bottom layers have rotted.
+pub proof fn each_day_has_its_own_puzzle(a: Date, b: Date, word: Word, listed: [Word]) {
   require are_distinct(listed)
   require 0 < b.day_number() - a.day_number() < listed.size
   claim if Game.daily(a, listed) returns earlier {
-    if Game.daily(b, listed) returns later { earlier.laid != later.laid }
+    if Game.daily(b, listed) returns later {
+      raft_of(earlier.laid).after(word).layers != raft_of(later.laid).after(word).layers
+    }
   }
 }
 
