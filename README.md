@@ -10,10 +10,6 @@ Type or tap a word, see what it would do, and press Enter. Backspace erases, and
 
 It's written in Stet, whose pages are experimental. The rules are in site/src/rules/, the state is in site/src/session.stet, and the other files there are views.
 
-## An open question
-
-Should a daily *puzzle* never come again? Each day's three layers are its own, but the bottom one rots at the first move, and a few days a year have the same top two as an earlier day. Ruling that out would mean choosing openings another way, which changes how hard they are.
-
 ## The rules
 
 ### Proved
@@ -46,7 +42,7 @@ Saving and scores:
 Openings:
 
 - Every opening is three different listed words, and so is a legal game.
-- Two days have different openings if they're fewer days apart than the list has words, which is over eleven years.
+- Two days have different puzzles, even once the bottom layer has rotted, if they're fewer days apart than the list has words. That's over eleven years.
 
 ### Where the proofs stop
 
@@ -63,6 +59,7 @@ Openings:
 ### Only tested
 
 - The three letters that count as a word are exactly those on the short list, and neither list has repeats. Every case is tried.
+- The search for an opening ends. It's tried once with each word in the middle.
 - What the page shows and does. site/src/model.tests plays 24 games from two tabs, and compares the island, keys, arrows, forecast, hint, logbook, scores and copied result with a plain version that shares no code with the rules.
 - The page gives the built-in list to openings, resuming and refusals too.
 - Today's island goes by the player's own date, and is the same for everyone on that date. A game that has begun is kept overnight.

@@ -17,19 +17,19 @@ pub fn Game.open(title: Str, seed: Int, listed: [Word]) -> Game {
   claim result.is_fresh(listed) and result.title == title
 
   var rng = random.new(seed)
-  first = listed[rng.below(listed.size)]
-  Game { title, laid: opening_on(first, edit rng, listed) }
+  middle = listed[rng.below(listed.size)]
+  Game { title, laid: opening_around(middle, edit rng, listed) }
 }
 
-// Two seeds can open the same island by chance. So the days take their bottom layers in turn from
-// a shuffled list, and no island comes again until every word has had its day.
+// Two seeds can open the same island by chance. So the days take their middle layers in turn from
+// a shuffled list, and no puzzle comes again until every word has had its day.
 pub fn Game.daily(day: Date, listed: [Word]) -> Game {
   claim result.is_fresh(listed) and result.title == "Island of {day}"
-  claim result.laid[0] == shuffled(listed)[day.day_number().floor_mod(listed.size)]
+  claim result.laid[1] == shuffled(listed)[day.day_number().floor_mod(listed.size)]
 
   var rng = random.new(day.day_number())
-  first = shuffled(listed)[day.day_number().floor_mod(listed.size)]
-  Game { title: "Island of {day}", laid: opening_on(first, edit rng, listed) }
+  middle = shuffled(listed)[day.day_number().floor_mod(listed.size)]
+  Game { title: "Island of {day}", laid: opening_around(middle, edit rng, listed) }
 }
 
 // The days still differ after the first word, whatever it is, when their bottom layers have rotted.
@@ -53,13 +53,13 @@ fn shuffled(listed: [Word]) -> List<Word> {
 }
 
 // About one draw in 2,000 would leave the player too little to work with, and is drawn again.
-fn opening_on(first: Word, edit rng: random.Rng, listed: [Word]) -> List<Word> {
-  proved require listed.has(first)
-  claim is_legal(result, listed) and result.size == 3 and result[0] == first
+fn opening_around(middle: Word, edit rng: random.Rng, listed: [Word]) -> List<Word> {
+  proved require listed.has(middle)
+  claim is_legal(result, listed) and result.size == 3 and result[1] == middle
   claim is_playable(raft_of(result))
 
   loop {
-    laid = draw_on(first, edit rng, listed)
+    laid = draw_around(middle, edit rng, listed)
     if is_playable(Raft([laid[2], laid[1], laid[0]])) { return laid }
   }
 }
@@ -69,21 +69,17 @@ fn is_playable(raft: Raft) -> Bool {
   columns.count(column => not raft.upright(column).lifting_letters().is_empty()) >= 3
 }
 
-// Each layer above the first is the most promising of a random handful.
-fn draw_on(first: Word, edit rng: random.Rng, listed: [Word]) -> List<Word> {
-  proved require listed.has(first)
-  claim is_legal(result, listed) and result.size == 3 and result[0] == first
+// The other two layers are each the most promising of a random handful. The bottom is judged by
+// how many letters would make words of it and the middle, so that the top can show some examples.
+fn draw_around(middle: Word, edit rng: random.Rng, listed: [Word]) -> List<Word> {
+  proved require listed.has(middle)
+  claim is_legal(result, listed) and result.size == 3 and result[1] == middle
 
-  var laid: List<Word> = [first]
-  var raft = Raft([first, first, first])
-  while laid.size < layer_count {
-    candidates = rng.sample(listed, candidates_per_layer).filter(word => not laid.has(word))
-    chosen = candidates.max_by(word => promise(raft.after(word))) else panic("too few words")
-    raft = raft.after(chosen)
-    laid.push(chosen)
-  }
-
-  laid
+  bottoms = rng.sample(listed, candidates_per_layer).filter(word => word != middle)
+  bottom = bottoms.max_by(word => promise(Raft([middle, word, word]))) else panic("too few words")
+  tops = rng.sample(listed, candidates_per_layer).filter(word => word != middle and word != bottom)
+  top = tops.max_by(word => promise(Raft([word, middle, bottom]))) else panic("too few words")
+  [bottom, middle, top]
 }
 
 // A good opening offers a choice of letters for every column, and shows a word or two as examples.

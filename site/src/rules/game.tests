@@ -10,9 +10,18 @@ test "a seed always opens the same playable island" (seed: u32) {
 
 // The first draw for each of these has three columns that no letter can lift.
 test "a poor opening is drawn again" {
-  for seed in [223, 1393, 2501] {
+  for seed in [174, 2261, 3171] {
     home = Game.open("Test", seed, listed).replay(listed) else panic("the opening is illegal")
     expect columns.count(column => home.raft.upright(column).lifting_letters().is_empty()) <= 2
+  }
+}
+
+// A day can't change its middle word, so a word with no playable opening would hang the page.
+test "the search for an opening ends, whichever word is in the middle" {
+  set_time_limit(120s)
+  for middle in listed {
+    var rng = random.new(0)
+    expect opening_around(middle, edit rng, listed)[1] == middle
   }
 }
 
