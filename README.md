@@ -47,7 +47,7 @@ Openings:
 ### Where the proofs stop
 
 - They're about the functions in site/src/rules/, for any word list, and for calls that return. They don't say that nothing panics, or that the search for an opening ends.
-- It's proved that the page gives the whole built-in list to laying, the keys and the hint. That relies on Stet's experimental model of a page. Nothing else is proved of session.stet or the views.
+- It's proved that the page gives the whole built-in list to openings, each move, the keys and the hint. That relies on Stet's experimental model of a page. Nothing else is proved of session.stet or the views.
 - They take for granted which three letters count as a word, and the rule about days needs a list with no repeats.
 - A browser has no lock on its storage, so of two tabs that save within a few milliseconds, one may still lose its move.
 
@@ -61,7 +61,7 @@ Openings:
 - The three letters that count as a word are exactly those on the short list, and neither list has repeats. Every case is tried.
 - The search for an opening ends. It's tried once with each word in the middle.
 - What the page shows and does. site/src/model.tests plays 24 games from two tabs, and compares the island, keys, arrows, forecast, hint, logbook, scores and copied result with a plain version that shares no code with the rules.
-- The page gives the built-in list to openings, resuming and refusals too.
+- The page gives the built-in list to resuming and refusals too.
 - Today's island goes by the player's own date, and is the same for everyone on that date. A game that has begun is kept overnight.
 - A save is read back whole, a damaged game gives way to today's island, and play goes on if the browser can't save.
 - A hint is counted once for each week in which it's asked for, even if there's no word to name.

@@ -2,6 +2,7 @@ import widgets/toasts
 import ./controls { Controls }
 import ./logbook { Ending, Logbook }
 import ./menu { Menu }
+import ./rules/game { Game }
 import ./rules/hint
 import ./rules/keys { Keys }
 import ./rules/progress { Progress }
@@ -9,8 +10,12 @@ import ./rules/words { Letter, listed }
 import ./scene { Scene }
 import ./session
 
-// The rules are proved for any list of words, and these three get the whole built-in one.
+// The rules are proved for any list of words, and these get the whole built-in one.
+claim before Game.daily(_, given) { given == listed }
+claim before Game.open(_, _, given) { given == listed }
+claim before Progress.begin(_, _, _, given) { given == listed }
 claim before Progress.lay(_, _, _, given) { given == listed }
+claim before Progress.note_hint(_, _, given) { given == listed }
 claim before Keys.new(_, _, given) { given == listed }
 claim before hint.find(_, given) { given == listed }
 
