@@ -10,6 +10,12 @@ Type or tap a word, see what it would do, and press Enter. Backspace erases, and
 
 It's written in Stet, whose pages are experimental. The rules are in site/src/rules/, the state is in site/src/session.stet, and the other files there are views.
 
+## Open questions
+
+- Should replaying an island count as unaided? Today's island can be started again with no hints against it, so a player who types in the words that Hint gave them raises "Best unaided". The alternative is to remember which days have had a hint.
+- Should a hint that has no word to name end an unaided run? It does now, since it tells the player that no column can be lifted.
+- May the word lists change? A save holds only its words, so removing a five-letter word discards any game that has it, and any change to the short list can rescore or discard one. A change to either list also changes daily islands. Some real words are missing, such as WAKED and NTH.
+
 ## The rules
 
 ### Proved
@@ -48,8 +54,9 @@ Openings:
 
 - They're about the functions in site/src/rules/, for any word list, and for calls that return. They don't say that nothing panics, or that the search for an opening ends.
 - It's proved that the page gives the whole built-in list to openings, each move, the keys and the hint. That relies on Stet's experimental model of a page. Nothing else is proved of session.stet or the views.
+- They start from a save that could be read. One that can't be, as after an edit by hand, is set aside along with its best scores.
 - They take for granted which three letters count as a word, and the rule about days needs a list with no repeats.
-- A browser has no lock on its storage, so of two tabs that save within a few milliseconds, one may still lose its move.
+- A browser has no lock on its storage, so of two tabs that save within a few milliseconds, one may still lose its move. A browser that's killed can lose its last minute of moves.
 
 ### Checked at run time
 
@@ -64,10 +71,11 @@ Openings:
 - The page gives the built-in list to resuming and refusals too.
 - Today's island goes by the player's own date, and is the same for everyone on that date. A game that has begun is kept overnight.
 - A save is read back whole, a damaged game gives way to today's island, and play goes on if the browser can't save.
+- Enter lays a typed or clicked word, whichever buttons came before, and holding it down lays no more than one press would. The keyboard's buttons don't scroll the page.
 - A hint is counted once for each week in which it's asked for, even if there's no word to name.
 - Among the words that the rules allow it, the hint prefers one that leaves the island in better shape. That has one example.
 
-The lists were written for this game, and have about 4,300 five-letter words and 600 three-letter ones, so some real words are missing.
+The lists were written for this game, and have about 4,300 five-letter words and 600 three-letter ones.
 
 ## Stet's parts
 
