@@ -1,0 +1,85 @@
+// What a hint does to "Best unaided" and to the ending, in later games on the same island.
+import test_tabs { BrowserTab, css, open_tab, wait }
+import ./helpers { play, shown }
+
+with test_tabs
+
+fn choose(tab: BrowserTab, island: Str) {
+  tab.click("New island")
+  tab.click(island)
+}
+
+// Returns the ending's heading, which the copied result has to end its second line with.
+fn play_to_flood(tab: BrowserTab) -> Text {
+  play(tab, "fizzy dizzy fuzzy jazzy tizzy pizza jiffy puffy huffy")
+  outcome = shown(tab, ".ending h2")
+  tab.click("Copy result")
+  expect (tab.copied() else "").lines()[1] == "{shown(tab, "hgroup p")}: {outcome}"
+  outcome
+}
+
+test "a hinted word isn't unaided when it's typed on a later try" {
+  tab = open_tab("/")
+  tab.click("Hint")
+  word = tab.texts(css(".typed .bundle text")).join("").lower_ascii()
+  tab.press("enter")
+  choose(tab, "A random island")
+  tab.reload()
+  choose(tab, "Today's island")
+  play(tab, word)
+  expect shown(tab, ".scores dd") == "1|1|0"
+}
+
+test "weeks before an island's first hint still count, and so do those on the next day's" {
+  tab = open_tab("/")
+  play(tab, "cabby reeds")
+  tab.click("Hint")
+  choose(tab, "Today's island")
+  play(tab, "cabby reeds fizzy")
+  expect shown(tab, ".scores dd") == "3|3|2"
+  wait(24h)
+  choose(tab, "Today's island")
+  play(tab, "cabby reeds fizzy")
+  expect shown(tab, ".scores dd") == "3|3|3"
+}
+
+test "an island that has had no hint is still unaided when it's started again" {
+  tab = open_tab("/")
+  play(tab, "cabby")
+  choose(tab, "Today's island")
+  play(tab, "cabby reeds")
+  expect shown(tab, ".scores dd") == "2|2|2"
+  expect play_to_flood(tab).ends_with(" dry, with 0 hints")
+}
+
+// This is all that a save had before islands were remembered.
+fn open_hinted_save(laid: Str) -> BrowserTab {
+  tab = open_tab("/")
+  game = `{"title":"Island of 2027-03-01","laid":` + laid + `,"hinted_weeks":[1]}`
+  tab.store(:local, "reeds", `{"current":` + game + `,"best":0,"best_unaided":0}`)
+  tab.reload()
+  tab
+}
+
+test "a hint in an older save counts against its island" {
+  tab = open_hinted_save(`["ETHER","TENSE","ABOUT"]`)
+  choose(tab, "Today's island")
+  expect play_to_flood(tab).ends_with(" dry, with 0 hints, after hints on an earlier try")
+  expect shown(tab, ".scores dd").ends_with("|0")
+}
+
+test "a hint counts against its island even when its game is set aside" {
+  tab = open_hinted_save(`["ETHER","TENSE","ZZZZZ"]`)
+  first_move = each("a word", "a hint", "another island")
+  if first_move == "a hint" {
+    tab.click("Hint")
+    tab.click("Clear")
+  } else if first_move == "another island" {
+    choose(tab, "A random island")
+    choose(tab, "Today's island")
+  }
+
+  hints = if first_move == "a hint" { "1 hint" } else { "0 hints" }
+  expect play_to_flood(tab).ends_with(" dry, with {hints}, after hints on an earlier try")
+  expect shown(tab, ".scores dd").ends_with("|0")
+}
