@@ -74,10 +74,14 @@ fn Model.answers(self, column: Int) -> List<Text> {
 }
 
 // One game, and the records so far. `weeks` has the island as each of the player's words left it.
+// `helped_on` has the title of every island where Hint has been pressed.
 data Player {
+  title: Text,
   now: Model,
   weeks: List<Model> = [],
   hinted: List<Int> = [],
+  helped_on: List<Text> = [],
+  began_helped: Bool = false,
   best: Int = 0,
   best_unaided: Int = 0,
 }
@@ -88,7 +92,16 @@ fn Player.lay(edit self, word: Str) {
   @now = @now.after(word)
   @weeks.push(@now)
   @best = max(@best, @score())
-  @best_unaided = max(@best_unaided, min(@score(), @hinted.first() else @score()))
+  if not @helped_on.has(@title) { @best_unaided = max(@best_unaided, @score()) }
+}
+
+// Starts on the island that the tab shows.
+fn Player.begin(edit self, tab: BrowserTab) {
+  @title = shown(tab, "hgroup p")
+  @now = opening_of(tab)
+  @weeks = []
+  @hinted = []
+  @began_helped = @helped_on.has(@title)
 }
 
 fn opening_of(tab: BrowserTab) -> Model {
@@ -165,6 +178,7 @@ fn expect_forecast(tab: BrowserTab, island: Model, word: Str) {
 fn take_hint(tab: BrowserTab, edit player: Player) -> Text? {
   tab.click("Hint")
   if not player.hinted.has(player.weeks.size) { player.hinted.push(player.weeks.size) }
+  player.helped_on.push(player.title)
   island = player.now
   worst = island.by_danger()[0]
   column = island.by_danger().first_where(other => not island.answers(other).is_empty()) else {
@@ -188,7 +202,8 @@ fn take_hint(tab: BrowserTab, edit player: Player) -> Text? {
 
 fn expect_ending(tab: BrowserTab, player: Player) {
   weeks = player.score().with_noun("week", "weeks")
-  outcome = "{weeks} dry, with {player.hinted.size.with_noun("hint", "hints")}"
+  earlier = if player.began_helped { ", after hints on an earlier try" } else { "" }
+  outcome = "{weeks} dry, with {player.hinted.size.with_noun("hint", "hints")}{earlier}"
   expect shown(tab, ".ending h2") == outcome
   expect shown(tab, ".ending p").contains("in week {player.weeks.size},")
   tab.click("Copy result")
@@ -242,27 +257,30 @@ fn take_turn(tab: BrowserTab, edit player: Player, edit rng: random.Rng) {
 }
 
 // Each seed takes a few seconds. Widen the range for a longer search.
-test "the page agrees with a plain version, through two games played from two tabs" {
+test "the page agrees with a plain version, through three games played from two tabs" {
   set_time_limit(120s)
   seed = each(0..12)
   wait(24h * seed)
   var rng = random.new(seed)
   tabs = [open_tab("/"), open_tab("/")]
-  var player = Player { now: opening_of(tabs[0]) }
-  for _ in 0..2 {
+  var player = Player { title: shown(tabs[0], "hgroup p"), now: opening_of(tabs[0]) }
+  for game in 0..3 {
     while not player.now.is_flooded() {
       take_turn(tabs[rng.below(2)], edit player, edit rng)
       expect_game(tabs[rng.below(2)], player)
     }
 
     expect_ending(tabs[0], player)
-    tabs[0].click("Build another island")
-    player = Player {
-      now: opening_of(tabs[0]),
-      best: player.best,
-      best_unaided: player.best_unaided,
+
+    // Today's island is played again, either at once or after a random one.
+    if game == seed % 2 {
+      tabs[0].click("New island")
+      tabs[0].click("Today's island")
+    } else {
+      tabs[0].click("Build another island")
     }
 
+    player.begin(tabs[0])
     expect_game(tabs[1], player)
   }
 }

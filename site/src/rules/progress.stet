@@ -10,10 +10,26 @@ pub type Progress {
   pub readonly best: Int = 0,
   pub readonly best_unaided: Int = 0,
 }
+  // No move forgets that an island has had a hint.
+  claim every pub method {
+    every title: Text {
+      if (old self).has_had_hint(title) { @has_had_hint(title) }
+    }
+  }
+  // No move on such an island changes "Best unaided".
+  claim every pub method {
+    @best_unaided == old @best_unaided
+      or (@current is some(game) and not @has_had_hint(game.title))
+  }
 
 pub Progress is Json
 
 pub fn Progress.new() -> Progress { Progress {} }
+
+// Whether a hint has been asked for on the island with this title.
+spec fn Progress.has_had_hint(self, title: Str) -> Bool {
+  @current is some(game) and game.title == title and not game.hinted_weeks.is_empty()
+}
 
 // The game to play: the saved one whenever that's legal.
 pub fn Progress.resumed(self, fallback: Game, listed: [Word]) -> Game {
@@ -84,6 +100,7 @@ pub fn Progress.note_hint(edit self, seen: Game, listed: [Word]) {
       and after.laid == before.laid
       and after.title == before.title
       and after.hinted_weeks == before.hinted_weeks + [before.week()]
+      and @has_had_hint(before.title)
   }
 
   claim @best == old @best and @best_unaided == old @best_unaided
