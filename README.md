@@ -2,7 +2,9 @@
 
 A word game on a floating island. Each week you lay a five-letter word on top, and the bottom layer rots. Columns that spell a word downward rise, the others sag, and the huts slide toward the soggy parts. Your score is the number of weeks that everyone stays dry.
 
-Type or tap a word, see what it would do, and press Enter. Backspace erases, and Escape clears. Green keys lift the column that you're typing over. There's a daily island and there are random ones, and the browser keeps your game and best scores. "Best unaided" counts the weeks before a game's first hint.
+Type or tap a word, see what it would do, and press Enter. Backspace erases, and Escape clears. Green keys lift the column that you're typing over. There's a daily island and there are random ones, and the browser keeps your game and best scores.
+
+"Best unaided" counts only the weeks that were laid before an island's first hint, in any game on it. An island is known by its title, and a hint counts even if it has no word to name. If a game begins on an island that has had one, its ending and its copied result add "after hints on an earlier try".
 
     stet run --watch    # serves the page
     stet test           # runs the tests
@@ -12,8 +14,6 @@ It's written in Stet, whose pages are experimental. The rules are in site/src/ru
 
 ## Open questions
 
-- Should replaying an island count as unaided? Today's island can be started again with no hints against it, so a player who types in the words that Hint gave them raises "Best unaided". The alternative is to remember which days have had a hint.
-- Should a hint that has no word to name end an unaided run? It does now, since it tells the player that no column can be lifted.
 - May the word lists change? A save holds only its words, so removing a five-letter word discards any game that has it, and any change to the short list can rescore or discard one. A change to either list also changes daily islands. Some real words are missing, such as WAKED and NTH.
 
 ## The rules
@@ -41,9 +41,10 @@ Saving and scores:
 
 - A saved game is resumed just when it's legal: it has three or more words, all listed, none twice, and none after a flood. Its island is the one that those words make.
 - The logbook has a row for each word that the player laid, with the island as that word left it. Its last row is the present island, and its dry rows are the score. The copied result is made from the same rows.
-- Laying a word raises "Best" to the game's score, if that's higher. It does the same for "Best unaided" only if the game has had no hint. A hint or a new island changes neither.
+- Laying a word raises "Best" to the game's score, if that's higher. It does the same for "Best unaided" just when the island has had no hint, in this game or an earlier one. A hint or a new island changes neither.
+- No move forgets that an island has had a hint, even if its game was set aside as illegal. The islands that are marked as having had one on an earlier try are just those that had had one when the saved game began.
 - A word or a hint keeps all of the game's earlier words and hints.
-- If the saved game's words are no longer those that the player saw, as when another tab has just moved, then a word, a hint or a new island does nothing.
+- If the saved game's words are no longer those that the player saw, as when another tab has just moved, then a word, a hint or a new island does nothing. Such a press of Hint isn't counted.
 
 Openings:
 
@@ -54,7 +55,7 @@ Openings:
 
 - They're about the functions in site/src/rules/, for any word list, and for calls that return. They don't say that nothing panics, or that the search for an opening ends.
 - It's proved that the page gives the whole built-in list to openings, each move, the keys and the hint. That relies on Stet's experimental model of a page. Nothing else is proved of session.stet or the views.
-- They start from a save that could be read. One that can't be, as after an edit by hand, is set aside along with its best scores.
+- They start from a save that could be read. One that can't be, as after an edit by hand, is set aside along with its best scores and its hints.
 - They take for granted which three letters count as a word, and the rule about days needs a list with no repeats.
 - A browser has no lock on its storage, so of two tabs that save within a few milliseconds, one may still lose its move. A browser that's killed can lose its last minute of moves.
 
@@ -67,10 +68,11 @@ Openings:
 
 - The three letters that count as a word are exactly those on the short list, and neither list has repeats. Every case is tried.
 - The search for an opening ends. It's tried once with each word in the middle.
-- What the page shows and does. site/src/model.tests plays 24 games from two tabs, and compares the island, keys, arrows, forecast, hint, logbook, scores and copied result with a plain version that shares no code with the rules.
+- What the page shows and does. site/src/model.tests plays 36 games from two tabs, and compares the island, keys, arrows, forecast, hint, logbook, scores and copied result with a plain version that shares no code with the rules.
 - The page gives the built-in list to resuming and refusals too.
 - Today's island goes by the player's own date, and is the same for everyone on that date. A game that has begun is kept overnight.
-- A save is read back whole, a damaged game gives way to today's island, and play goes on if the browser can't save.
+- The ending and the copied result mention an earlier try just when the island is marked so.
+- A save is read back whole, one from before islands were remembered still opens, a damaged game gives way to today's island, and play goes on if the browser can't save.
 - Enter lays a typed or clicked word, whichever buttons came before, and holding it down lays no more than one press would. The keyboard's buttons don't scroll the page.
 - A hint is counted once for each week in which it's asked for, even if there's no word to name.
 - Among the words that the rules allow it, the hint prefers one that leaves the island in better shape. That has one example.

@@ -1,6 +1,6 @@
 import test_tabs { BrowserTab, css, open_blank_tab, open_tab, wait }
 import time { Date }
-import ./helpers { layers_of, open_sample, play, shown, spell }
+import ./helpers { layers_of, move_unheard, open_sample, play, shown, spell }
 import ./rules/game { Game }
 import ./rules/words { listed }
 
@@ -130,14 +130,6 @@ test "two tabs share one game, which outlasts a reload" {
   expect shown(other, ".message") == "CABBY has been used, and can't return."
   tab.reload()
   expect shown(tab, ".gauge text") == "8|5|5|8|5"
-}
-
-// Both tabs act at once: `other` moves, and its save lands before `tab` hears of it.
-fn move_unheard(tab: BrowserTab, move: fn(BrowserTab)) {
-  other = open_tab("/", browser: "other")
-  other.store(:local, "reeds", tab.stored(:local, "reeds"))
-  move(other)
-  tab.store(:local, "reeds", other.stored(:local, "reeds"), is_heard: false)
 }
 
 test "a word isn't laid over another tab's, but waits to be forecast again" {

@@ -20,6 +20,14 @@ pub fn play(tab: BrowserTab, line: Str) {
   }
 }
 
+// Both tabs act at once: `other` moves, and its save lands before `tab` hears of it.
+pub fn move_unheard(tab: BrowserTab, move: fn(BrowserTab)) {
+  other = open_tab("/", browser: "other")
+  other.store(:local, "reeds", tab.stored(:local, "reeds"))
+  move(other)
+  tab.store(:local, "reeds", other.stored(:local, "reeds"), is_heard: false)
+}
+
 pub fn shown(tab: BrowserTab, selector: Str) -> Text { tab.texts(css(selector)).join("|") }
 
 // The three layers on show, oldest first.

@@ -8,7 +8,8 @@ import ./session
 fn outcome() -> Text {
   weeks = session.home.dry_weeks.with_noun("week", "weeks")
   hints = session.playing.hinted_weeks.size.with_noun("hint", "hints")
-  "{weeks} dry, with {hints}"
+  is_retry = session.progress.hinted_earlier.has(session.playing.title)
+  "{weeks} dry, with {hints}" + (if is_retry { ", after hints on an earlier try" } else { "" })
 }
 
 fn square(raft: Raft, column: Column) -> Text {

@@ -1,6 +1,6 @@
 // What a hint does to "Best unaided" and to the ending, in later games on the same island.
 import test_tabs { BrowserTab, css, open_tab, wait }
-import ./helpers { play, shown }
+import ./helpers { move_unheard, open_sample, play, shown }
 
 with test_tabs
 
@@ -50,6 +50,38 @@ test "an island that has had no hint is still unaided when it's started again" {
   play(tab, "cabby reeds")
   expect shown(tab, ".scores dd") == "2|2|2"
   expect play_to_flood(tab).ends_with(" dry, with 0 hints")
+}
+
+test "a drifting island's hint is remembered too, and doesn't count against today's" {
+  tab = open_tab("/")
+  choose(tab, "A random island")
+  title = shown(tab, "hgroup p")
+  tab.click("Hint")
+  choose(tab, "Today's island")
+  expect play_to_flood(tab).ends_with(" dry, with 0 hints")
+  expect (tab.stored(:local, "reeds") else "").contains("\"hinted_earlier\":[\"{title}\"]")
+}
+
+test "another tab's hint counts, even before this tab has heard of it" {
+  tab = open_tab("/")
+  other_restarts = each(true, false)
+  move_unheard(tab, other => {
+    other.click("Hint")
+    if other_restarts { choose(other, "Today's island") }
+  })
+
+  if not other_restarts { choose(tab, "Today's island") }
+  play(tab, "cabby")
+  expect shown(tab, ".scores dd") == "1|1|0"
+}
+
+test "a hint with no word to name ends an unaided run" {
+  tab = open_sample()
+  play(tab, "fizzy jazzy")
+  tab.click("Hint")
+  expect shown(tab, ".advice") == "No unused word can lift any column this week."
+  play(tab, "dizzy")
+  expect shown(tab, ".scores dd") == "3|3|2"
 }
 
 // This is all that a save had before islands were remembered.
