@@ -1,6 +1,6 @@
 import test_tabs { BrowserTab, css, open_blank_tab, open_tab, wait }
 import time { Date }
-import ./helpers { layers_of, move_unheard, open_sample, play, shown, spell }
+import ./helpers { layers_of, move_unheard, open_on, open_sample, play, shown, spell }
 import ./rules/game { Game }
 import ./rules/words { listed }
 
@@ -404,4 +404,13 @@ test "the game goes on when the browser can't save it" {
   tab.click("New island")
   tab.click("Today's island")
   expect shown(tab, ".scores dd") == "0|2|2"
+}
+
+test "POPUP makes PEE, and HONED is accepted" {
+  tab = open_on("ABOUT ELECT EAGLE")
+  expect tab.texts(css(".pattern"))[0] == "_EE" and tab.texts(css(".outlook"))[0] == "9 words"
+  play(tab, "popup")
+  expect shown(tab, ".harvest") == "PEE, PET" and shown(tab, ".gauge text") == "8|5|5|5|8"
+  play(tab, "honed")
+  expect shown(tab, ".gauge text") == "7|4|4|4|7"
 }

@@ -1,13 +1,16 @@
 // Steps and questions that the page tests share.
 import test_tabs { BrowserTab, css, open_tab }
 
-// Opens the page on ABOUT over TENSE over ETHER.
-pub fn open_sample() -> BrowserTab {
+// Opens the page on a game of these words, oldest first.
+pub fn open_on(words: Str) -> BrowserTab {
   tab = open_tab("/")
-  tab.store(:local, "reeds", `{"current":{"title":"Sample","laid":["ETHER","TENSE","ABOUT"]}}`)
+  laid = words.replace(" ", `","`)
+  tab.store(:local, "reeds", `{"current":{"title":"Sample","laid":["` + laid + `"]}}`)
   tab.reload()
   tab
 }
+
+pub fn open_sample() -> BrowserTab { open_on("ETHER TENSE ABOUT") }
 
 pub fn spell(tab: BrowserTab, word: Str) {
   for letter in word.chars { tab.press("{letter}") }

@@ -25,3 +25,11 @@ test "a lifting letter goes in front of the top two" {
   expect made.join(" ") == "BAT CAT EAT FAT HAT MAT OAT PAT RAT SAT TAT VAT"
   expect Upright { top: 'Q', middle: 'Z', bottom: 'A' }.lifting_letters().is_empty()
 }
+
+test "the everyday words that were once refused are listed" {
+  long = "ABLER ADIOS ANTED GAMED GONNA GOTTA HONED JIBED KINDA LATHS LEGIT NUKED PASTS POPUP RATER WAKED WANNA WISED"
+  for word in long.words() { expect listed.has(Word(word)) }
+  for word in "AAH ALT COL HMM NTH PEE POO QUA".words() {
+    expect Upright { top: word[0], middle: word[1], bottom: word[2] }.is_word()
+  }
+}
