@@ -1,3 +1,6 @@
+import codec
+import sha256
+
 test "no word of either list is dropped, repeated or out of order" {
   expect listed.size == five_letters.words().list().size
   expect listed.size > 4000 and short_words.size > 600
@@ -32,4 +35,16 @@ test "the everyday words that were once refused are listed" {
   for word in "AAH ALT COL HMM NTH PEE POO QUA".words() {
     expect Upright { top: word[0], middle: word[1], bottom: word[2] }.is_word()
   }
+}
+
+fn digest_of(list: Str) -> Text { codec.hex(sha256.sha256(list.words().list().join(" "))) }
+
+// Any change to a list changes the daily islands, and can rescore or discard a saved game. So if
+// this fails, put the list back.
+test "the lists are fixed, word for word" {
+  expect (listed.size, short_words.size) == (4296, 623)
+  expect digest_of(five_letters)
+    == "2b65add2cc65f78aae0e81ac02e8801ee801a0e93e61ff11fa70082c9244bf3f"
+  expect digest_of(three_letters)
+    == "47e2a31d9a5c0fe7c662416211546bb016ea97c99cdb58f41e94e636031d80a9"
 }
