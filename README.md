@@ -12,10 +12,6 @@ Type or tap a word, see what it would do, and press Enter. Backspace erases, and
 
 It's written in Stet, whose pages are experimental. The rules are in site/src/rules/, the state is in site/src/session.stet, and the other files there are views.
 
-## Open questions
-
-- May the word lists change? A save holds only its words, so removing a five-letter word discards any game that has it, and any change to the short list can rescore or discard one. A change to either list also changes daily islands. Some real words are missing, such as WAKED and NTH.
-
 ## The rules
 
 ### Proved
@@ -77,7 +73,9 @@ Openings:
 - A hint is counted once for each week in which it's asked for, even if there's no word to name.
 - Among the words that the rules allow it, the hint prefers one that leaves the island in better shape. That has one example.
 
-The lists were written for this game, and have about 4,300 five-letter words and 600 three-letter ones.
+## The word lists
+
+The lists were written for this game, and have 4,296 five-letter words and 623 three-letter ones. They're fixed, so a real word that's missing stays missing, and a test fails if either changes. That's because the openings are drawn from the lists, and a save holds only its words: a change would alter every daily island, and could rescore or discard a saved game.
 
 ## Stet's parts
 

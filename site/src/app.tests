@@ -414,3 +414,12 @@ test "POPUP makes PEE, and HONED is accepted" {
   play(tab, "honed")
   expect shown(tab, ".gauge text") == "7|4|4|4|7"
 }
+
+// When this was saved, PIZZA made no word of the first column.
+test "a game that was saved before the lists grew is rescored, and keeps its best scores" {
+  tab = open_tab("/")
+  game = `{"title":"Old","laid":["ABOUT","ELECT","EAGLE","PIZZA"]}`
+  tab.store(:local, "reeds", `{"current":` + game + `,"best":7,"best_unaided":3}`)
+  tab.reload()
+  expect shown(tab, ".harvest").starts_with("PEE") and shown(tab, ".scores dd") == "1|7|3"
+}

@@ -1,16 +1,16 @@
-ABACK ABASE ABATE ABBEY ABBOT ABETS ABHOR ABIDE ABLED ABODE ABORT ABOUT ABOVE ABUSE ABUTS ABUZZ
-ABYSS ACHED ACHES ACIDS ACORN ACRES ACRID ACTED ACTOR ACUTE ADAGE ADAPT ADDED ADDER ADDLE ADEPT
-ADIEU ADMIN ADMIT ADOBE ADOPT ADORE ADORN ADULT AEGIS AFFIX AFIRE AFOOT AFOUL AFTER AGAIN AGAPE
-AGATE AGAVE AGENT AGILE AGING AGLOW AGONY AGREE AHEAD AIDED AIDES AILED AIMED AIOLI AIRED AISLE
-ALARM ALBUM ALDER ALERT ALGAE ALGAL ALIAS ALIBI ALIEN ALIGN ALIKE ALIVE ALLAY ALLEY ALLOT ALLOW
-ALLOY ALOES ALOFT ALOHA ALONE ALONG ALOOF ALOUD ALPHA ALTAR ALTER ALTOS AMASS AMAZE AMBER AMBIT
-AMBLE AMEND AMENS AMIGO AMINO AMISS AMITY AMONG AMOUR AMPLE AMPLY AMUSE ANGEL ANGER ANGLE ANGRY
-ANGST ANIME ANION ANISE ANKLE ANNEX ANNOY ANNUL ANODE ANTES ANTIC ANTSY ANVIL AORTA APACE APART
-APHID APING APNEA APPLE APPLY APRON APTLY AQUAS ARBOR ARCED ARDOR AREAS ARENA ARGON ARGOT ARGUE
-ARIAS ARISE ARMED ARMOR AROMA AROSE ARRAY ARROW ARSON ARTSY ASCOT ASHEN ASHES ASIDE ASKED ASKEW
-ASPEN ASPIC ASSAY ASSET ASTER ASTIR ATLAS ATOLL ATOMS ATONE ATRIA ATTIC AUDIO AUDIT AUGER AUGHT
-AUGUR AUNTS AUNTY AURAL AURAS AUTOS AVAIL AVAST AVERT AVIAN AVOID AVOWS AWAIT AWAKE AWARD AWARE
-AWASH AWFUL AWOKE AXIAL AXING AXIOM AXLES AXONS AZURE
+ABACK ABASE ABATE ABBEY ABBOT ABETS ABHOR ABIDE ABLED ABLER ABODE ABORT ABOUT ABOVE ABUSE ABUTS
+ABUZZ ABYSS ACHED ACHES ACIDS ACORN ACRES ACRID ACTED ACTOR ACUTE ADAGE ADAPT ADDED ADDER ADDLE
+ADEPT ADIEU ADIOS ADMIN ADMIT ADOBE ADOPT ADORE ADORN ADULT AEGIS AFFIX AFIRE AFOOT AFOUL AFTER
+AGAIN AGAPE AGATE AGAVE AGENT AGILE AGING AGLOW AGONY AGREE AHEAD AIDED AIDES AILED AIMED AIOLI
+AIRED AISLE ALARM ALBUM ALDER ALERT ALGAE ALGAL ALIAS ALIBI ALIEN ALIGN ALIKE ALIVE ALLAY ALLEY
+ALLOT ALLOW ALLOY ALOES ALOFT ALOHA ALONE ALONG ALOOF ALOUD ALPHA ALTAR ALTER ALTOS AMASS AMAZE
+AMBER AMBIT AMBLE AMEND AMENS AMIGO AMINO AMISS AMITY AMONG AMOUR AMPLE AMPLY AMUSE ANGEL ANGER
+ANGLE ANGRY ANGST ANIME ANION ANISE ANKLE ANNEX ANNOY ANNUL ANODE ANTED ANTES ANTIC ANTSY ANVIL
+AORTA APACE APART APHID APING APNEA APPLE APPLY APRON APTLY AQUAS ARBOR ARCED ARDOR AREAS ARENA
+ARGON ARGOT ARGUE ARIAS ARISE ARMED ARMOR AROMA AROSE ARRAY ARROW ARSON ARTSY ASCOT ASHEN ASHES
+ASIDE ASKED ASKEW ASPEN ASPIC ASSAY ASSET ASTER ASTIR ATLAS ATOLL ATOMS ATONE ATRIA ATTIC AUDIO
+AUDIT AUGER AUGHT AUGUR AUNTS AUNTY AURAL AURAS AUTOS AVAIL AVAST AVERT AVIAN AVOID AVOWS AWAIT
+AWAKE AWARD AWARE AWASH AWFUL AWOKE AXIAL AXING AXIOM AXLES AXONS AZURE
 BABEL BABES BACKS BACON BADGE BADLY BAGEL BAGGY BAILS BAITS BAIZE BAKED BAKER BAKES BALED BALER
 BALES BALKS BALLS BALMS BALMY BALSA BANAL BANDS BANDY BANES BANGS BANJO BANKS BARBS BARDS BARED
 BARER BARES BARGE BARKS BARMY BARNS BARON BASAL BASED BASER BASES BASIC BASIL BASIN BASIS BASKS
@@ -91,54 +91,55 @@ FOURS FOWLS FOXED FOXES FOYER FRAIL FRAME FRANC FRANK FRAUD FRAYS FREAK FREED FR
 FRETS FRIAR FRIED FRIES FRILL FRISK FRITZ FRIZZ FROCK FROGS FROND FRONT FROST FROTH FROWN FROZE
 FRUIT FRUMP FRYER FUDGE FUELS FUGUE FULLY FUMED FUMES FUNDS FUNGI FUNKS FUNKY FUNNY FURLS FUROR
 FURRY FURZE FUSED FUSES FUSSY FUSTY FUTON FUZZY
-GABLE GAFFE GAILY GAINS GAITS GALAS GALES GALLS GAMER GAMES GAMMA GAMUT GANGS GAPED GAPES GARBS
-GASES GASPS GASSY GATED GATES GATOR GAUDY GAUGE GAUNT GAUZE GAUZY GAVEL GAWKS GAWKY GAZED GAZER
-GAZES GEARS GECKO GEEKS GEEKY GEESE GENES GENIE GENRE GENTS GENUS GEODE GERMS GETUP GHOST GHOUL
-GIANT GIBES GIDDY GIFTS GILDS GILLS GIRDS GIRLS GIRLY GIRTH GISTS GIVEN GIVER GIVES GIZMO GLADE
-GLAND GLARE GLASS GLAZE GLEAM GLEAN GLENS GLIDE GLINT GLITZ GLOAT GLOBE GLOBS GLOOM GLOOP GLORY
-GLOSS GLOVE GLOWS GLUED GLUES GLUEY GLUGS GLUTS GLYPH GNARL GNASH GNATS GNAWS GNOME GOADS GOALS
-GOATS GODLY GOFER GOING GOLDS GOLEM GOLFS GOLLY GONER GONGS GOODS GOODY GOOEY GOOFS GOOFY GOONS
-GOOSE GORED GORES GORGE GORSE GOUGE GOURD GOWNS GRABS GRACE GRADE GRADS GRAFT GRAIL GRAIN GRAMS
-GRAND GRANT GRAPE GRAPH GRASP GRASS GRATE GRAVE GRAVY GRAYS GRAZE GREAT GREBE GREED GREEN GREET
-GREYS GRIDS GRIEF GRIFT GRILL GRIME GRIMY GRIND GRINS GRIPE GRIPS GRIST GRITS GROAN GROAT GROIN
-GROOM GROPE GROSS GROUP GROUT GROVE GROWL GROWN GROWS GRUBS GRUEL GRUFF GRUMP GRUNT GUANO GUARD
-GUAVA GUESS GUEST GUIDE GUILD GUILE GUILT GUISE GULCH GULFS GULLS GULLY GULPS GUMBO GUMMY GUPPY
-GURUS GUSHY GUSTO GUSTS GUSTY GUTSY
+GABLE GAFFE GAILY GAINS GAITS GALAS GALES GALLS GAMED GAMER GAMES GAMMA GAMUT GANGS GAPED GAPES
+GARBS GASES GASPS GASSY GATED GATES GATOR GAUDY GAUGE GAUNT GAUZE GAUZY GAVEL GAWKS GAWKY GAZED
+GAZER GAZES GEARS GECKO GEEKS GEEKY GEESE GENES GENIE GENRE GENTS GENUS GEODE GERMS GETUP GHOST
+GHOUL GIANT GIBES GIDDY GIFTS GILDS GILLS GIRDS GIRLS GIRLY GIRTH GISTS GIVEN GIVER GIVES GIZMO
+GLADE GLAND GLARE GLASS GLAZE GLEAM GLEAN GLENS GLIDE GLINT GLITZ GLOAT GLOBE GLOBS GLOOM GLOOP
+GLORY GLOSS GLOVE GLOWS GLUED GLUES GLUEY GLUGS GLUTS GLYPH GNARL GNASH GNATS GNAWS GNOME GOADS
+GOALS GOATS GODLY GOFER GOING GOLDS GOLEM GOLFS GOLLY GONER GONGS GONNA GOODS GOODY GOOEY GOOFS
+GOOFY GOONS GOOSE GORED GORES GORGE GORSE GOTTA GOUGE GOURD GOWNS GRABS GRACE GRADE GRADS GRAFT
+GRAIL GRAIN GRAMS GRAND GRANT GRAPE GRAPH GRASP GRASS GRATE GRAVE GRAVY GRAYS GRAZE GREAT GREBE
+GREED GREEN GREET GREYS GRIDS GRIEF GRIFT GRILL GRIME GRIMY GRIND GRINS GRIPE GRIPS GRIST GRITS
+GROAN GROAT GROIN GROOM GROPE GROSS GROUP GROUT GROVE GROWL GROWN GROWS GRUBS GRUEL GRUFF GRUMP
+GRUNT GUANO GUARD GUAVA GUESS GUEST GUIDE GUILD GUILE GUILT GUISE GULCH GULFS GULLS GULLY GULPS
+GUMBO GUMMY GUPPY GURUS GUSHY GUSTO GUSTS GUSTY GUTSY
 HABIT HACKS HAIKU HAILS HAIRS HAIRY HALAL HALLS HALOS HALTS HALVE HAMMY HANDS HANDY HANGS HANKS
 HANKY HAPPY HARDY HAREM HARES HARKS HARMS HARPS HARPY HARRY HARSH HARTS HASPS HASTE HASTY HATCH
 HATED HATER HATES HAULS HAUNT HAVEN HAVES HAVOC HAWKS HAZED HAZEL HAZES HEADS HEADY HEALS HEAPS
 HEARD HEARS HEART HEATH HEATS HEAVE HEAVY HEDGE HEEDS HEELS HEFTS HEFTY HEIRS HEIST HELIX HELLO
 HELMS HELPS HENCE HENNA HERBS HERDS HERON HERTZ HEWED HEWER HEXED HEXES HIDER HIDES HIGHS HIKED
 HIKER HIKES HILLS HILLY HILTS HINDS HINGE HINTS HIPPO HIPPY HIRED HIRES HITCH HIVES HOARD HOARY
-HOBBY HOBOS HOCKS HOIST HOKEY HOKUM HOLDS HOLED HOLES HOLEY HOLLY HOMED HOMER HOMES HOMEY HONES
-HONEY HONKS HONOR HOODS HOOEY HOOFS HOOKS HOOKY HOOPS HOOTS HOPED HOPES HORDE HORNS HORSE HOSED
-HOSES HOSTS HOTEL HOTLY HOUND HOURS HOUSE HOVEL HOVER HOWDY HOWLS HUBBY HUFFS HUFFY HULKS HULLS
-HUMAN HUMID HUMOR HUMPH HUMPS HUMUS HUNCH HUNKS HUNKY HUNTS HURLS HURRY HURTS HUSKS HUSKY HUTCH
-HYDRA HYDRO HYENA HYMNS HYPED HYPER HYPES
+HOBBY HOBOS HOCKS HOIST HOKEY HOKUM HOLDS HOLED HOLES HOLEY HOLLY HOMED HOMER HOMES HOMEY HONED
+HONES HONEY HONKS HONOR HOODS HOOEY HOOFS HOOKS HOOKY HOOPS HOOTS HOPED HOPES HORDE HORNS HORSE
+HOSED HOSES HOSTS HOTEL HOTLY HOUND HOURS HOUSE HOVEL HOVER HOWDY HOWLS HUBBY HUFFS HUFFY HULKS
+HULLS HUMAN HUMID HUMOR HUMPH HUMPS HUMUS HUNCH HUNKS HUNKY HUNTS HURLS HURRY HURTS HUSKS HUSKY
+HUTCH HYDRA HYDRO HYENA HYMNS HYPED HYPER HYPES
 ICIER ICILY ICING ICONS IDEAL IDEAS IDIOM IDIOT IDLED IDLER IDLES IDOLS IDYLL IGLOO IMAGE IMBUE
 IMPEL IMPLY INANE INAPT INBOX INCUR INDEX INDIE INEPT INERT INFER INGOT INKED INLAY INLET INNER
 INPUT INSET INTER INTRO INURE IONIC IOTAS IRATE IRKED IRONS IRONY ISLES ISLET ISSUE ITCHY ITEMS
 IVIED IVIES IVORY
 JACKS JADED JADES JAILS JAMBS JAMMY JAPES JAUNT JAWED JAZZY JEANS JEEPS JEERS JELLS JELLY JERKS
-JERKY JESTS JETTY JEWEL JIBES JIFFY JILTS JIMMY JINKS JIVED JIVES JOCKS JOINS JOINT JOIST JOKED
-JOKER JOKES JOKEY JOLLY JOLTS JOULE JOUST JOWLS JOWLY JUDGE JUICE JUICY JULEP JUMBO JUMPS JUMPY
-JUNKS JUNKY JUNTA JUROR
+JERKY JESTS JETTY JEWEL JIBED JIBES JIFFY JILTS JIMMY JINKS JIVED JIVES JOCKS JOINS JOINT JOIST
+JOKED JOKER JOKES JOKEY JOLLY JOLTS JOULE JOUST JOWLS JOWLY JUDGE JUICE JUICY JULEP JUMBO JUMPS
+JUMPY JUNKS JUNKY JUNTA JUROR
 KABOB KAPOK KAPPA KAPUT KARAT KARMA KAYAK KAZOO KEBAB KEELS KEENS KEEPS KELPS KERBS KETCH KEYED
-KHAKI KICKS KIDDO KILLS KILNS KILOS KILTS KINDS KINGS KINKS KINKY KIOSK KITES KITTY KIWIS KLUTZ
-KNACK KNAVE KNEAD KNEED KNEEL KNEES KNELL KNELT KNIFE KNITS KNOBS KNOCK KNOLL KNOTS KNOWN KNOWS
-KOALA KOOKY KRILL KUDOS KUDZU
+KHAKI KICKS KIDDO KILLS KILNS KILOS KILTS KINDA KINDS KINGS KINKS KINKY KIOSK KITES KITTY KIWIS
+KLUTZ KNACK KNAVE KNEAD KNEED KNEEL KNEES KNELL KNELT KNIFE KNITS KNOBS KNOCK KNOLL KNOTS KNOWN
+KNOWS KOALA KOOKY KRILL KUDOS KUDZU
 LABEL LABOR LACED LACES LACKS LADED LADEN LADLE LAGER LAIRS LAITY LAKES LAMBS LAMED LAMPS LANCE
 LANDS LANES LANKY LAPEL LAPSE LARCH LARDS LARGE LARGO LARKS LARVA LASER LASSO LASTS LATCH LATER
-LATEX LATHE LATTE LAUDS LAUGH LAWNS LAXLY LAYER LAYUP LAZED LAZES LEACH LEADS LEAFS LEAFY LEAKS
-LEAKY LEANS LEANT LEAPS LEAPT LEARN LEASE LEASH LEAST LEAVE LEDGE LEECH LEEKS LEERS LEERY LEFTS
-LEFTY LEGAL LEGGY LEMMA LEMON LEMUR LENDS LEPER LETUP LEVEE LEVEL LEVER LIARS LIBEL LICKS LIEGE
-LIENS LIFER LIFTS LIGHT LIKED LIKEN LIKES LILAC LILTS LIMBO LIMBS LIMES LIMIT LIMOS LIMPS LINED
-LINEN LINER LINES LINGO LINKS LIONS LIPID LISPS LISTS LITER LITHE LITRE LIVED LIVEN LIVER LIVES
-LIVID LLAMA LOADS LOAFS LOAMS LOAMY LOANS LOATH LOBBY LOBED LOBES LOCAL LOCHS LOCKS LOCUS LODES
-LODGE LOFTS LOFTY LOGIC LOGIN LOGOS LOINS LOLLS LOLLY LONER LONGS LOOKS LOOMS LOONS LOONY LOOPS
-LOOPY LOOSE LOOTS LOPED LOPES LORDS LORRY LOSER LOSES LOTTO LOTUS LOUSE LOUSY LOUTS LOVED LOVER
-LOVES LOWED LOWER LOWLY LOYAL LUCID LUCKS LUCKY LUCRE LULLS LUMEN LUMPS LUMPY LUNAR LUNCH LUNGE
-LUNGS LUPIN LUPUS LURCH LURED LURES LURID LURKS LUSTS LUSTY LUTES LYING LYMPH LYRES LYRIC
+LATEX LATHE LATHS LATTE LAUDS LAUGH LAWNS LAXLY LAYER LAYUP LAZED LAZES LEACH LEADS LEAFS LEAFY
+LEAKS LEAKY LEANS LEANT LEAPS LEAPT LEARN LEASE LEASH LEAST LEAVE LEDGE LEECH LEEKS LEERS LEERY
+LEFTS LEFTY LEGAL LEGGY LEGIT LEMMA LEMON LEMUR LENDS LEPER LETUP LEVEE LEVEL LEVER LIARS LIBEL
+LICKS LIEGE LIENS LIFER LIFTS LIGHT LIKED LIKEN LIKES LILAC LILTS LIMBO LIMBS LIMES LIMIT LIMOS
+LIMPS LINED LINEN LINER LINES LINGO LINKS LIONS LIPID LISPS LISTS LITER LITHE LITRE LIVED LIVEN
+LIVER LIVES LIVID LLAMA LOADS LOAFS LOAMS LOAMY LOANS LOATH LOBBY LOBED LOBES LOCAL LOCHS LOCKS
+LOCUS LODES LODGE LOFTS LOFTY LOGIC LOGIN LOGOS LOINS LOLLS LOLLY LONER LONGS LOOKS LOOMS LOONS
+LOONY LOOPS LOOPY LOOSE LOOTS LOPED LOPES LORDS LORRY LOSER LOSES LOTTO LOTUS LOUSE LOUSY LOUTS
+LOVED LOVER LOVES LOWED LOWER LOWLY LOYAL LUCID LUCKS LUCKY LUCRE LULLS LUMEN LUMPS LUMPY LUNAR
+LUNCH LUNGE LUNGS LUPIN LUPUS LURCH LURED LURES LURID LURKS LUSTS LUSTY LUTES LYING LYMPH LYRES
+LYRIC
 MACAW MACES MACHO MACRO MADAM MADLY MAFIA MAGES MAGIC MAGMA MAIDS MAILS MAIMS MAINS MAIZE MAJOR
 MAKER MAKES MALES MALLS MALTS MALTY MAMAS MAMBA MAMBO MAMMA MANED MANES MANGA MANGE MANGO MANGY
 MANIA MANIC MANLY MANNA MANOR MANSE MAPLE MARCH MARES MARKS MARRY MARSH MARTS MASKS MASON MASTS
@@ -157,7 +158,8 @@ NABOB NACHO NACRE NADIR NAIAD NAILS NAIVE NAKED NAMED NAMES NANNY NAPES NAPPY NA
 NATTY NAVAL NAVEL NAVES NEARS NECKS NEEDS NEEDY NEIGH NEONS NERDS NERDY NERVE NERVY NESTS NEVER
 NEWEL NEWER NEWLY NEWSY NEWTS NEXUS NICER NICHE NICKS NIECE NIFTY NIGHT NINES NINJA NINNY NINTH
 NIPPY NIXED NOBLE NOBLY NODAL NODES NOISE NOISY NOMAD NOOKS NOONS NOOSE NORMS NORTH NOSED NOSES
-NOSEY NOTCH NOTED NOTES NOUNS NOVAS NOVEL NUDES NUDGE NUKES NULLS NUMBS NURSE NUTTY NYLON NYMPH
+NOSEY NOTCH NOTED NOTES NOUNS NOVAS NOVEL NUDES NUDGE NUKED NUKES NULLS NUMBS NURSE NUTTY NYLON
+NYMPH
 OAKEN OARED OASES OASIS OATHS OBESE OBEYS OBITS OBOES OCCUR OCEAN OCHER OCHRE OCTAL OCTET ODDER
 ODDLY ODIUM ODORS ODOUR OFFAL OFFER OFTEN OGLED OGLES OGRES OILED OILER OINKS OKAPI OKAYS OLDEN
 OLDER OLDIE OLIVE OMEGA OMENS OMITS ONION ONSET OOMPH OOZED OOZES OPALS OPENS OPERA OPINE OPIUM
@@ -166,38 +168,38 @@ OUTED OUTER OUTGO OVALS OVARY OVATE OVENS OVERS OVERT OVINE OVOID OVULE OWING OW
 OXBOW OXIDE OZONE
 PACED PACER PACES PACKS PACTS PADDY PADRE PAEAN PAGAN PAGED PAGER PAGES PAILS PAINS PAINT PAIRS
 PALED PALER PALES PALLS PALMS PALSY PANDA PANEL PANES PANGS PANIC PANSY PANTS PAPAL PAPAS PAPAW
-PAPER PARCH PARED PARES PARKA PARKS PARRY PARSE PARTS PARTY PASSE PASTA PASTE PASTY PATCH PATES
-PATHS PATIO PATSY PATTY PAUSE PAVED PAVER PAVES PAWED PAWNS PAYEE PAYER PEACE PEACH PEAKS PEAKY
-PEALS PEARL PEARS PEATS PEATY PECAN PECKS PEDAL PEEKS PEELS PEEPS PEERS PEEVE PELTS PENAL PENCE
-PENNE PENNY PEONY PEPPY PERCH PERIL PERKS PERKY PERMS PESKY PESOS PESTO PESTS PETAL PETER PETTY
-PHASE PHIAL PHONE PHONY PHOTO PIANO PICKS PICKY PIECE PIERS PIETY PIGGY PIKES PILAF PILED PILES
-PILLS PILOT PINCH PINED PINES PINEY PINGS PINKS PINKY PINTO PINTS PINUP PIOUS PIPED PIPER PIPES
-PIPIT PIQUE PISTE PITAS PITCH PITHY PITON PIVOT PIXEL PIXIE PIZZA PLACE PLAID PLAIN PLAIT PLANE
-PLANK PLANS PLANT PLATE PLAYS PLAZA PLEAD PLEAS PLEAT PLIED PLIES PLODS PLONK PLOPS PLOTS PLOWS
-PLOYS PLUCK PLUGS PLUMB PLUME PLUMP PLUMS PLUNK PLUSH POACH PODGY POEMS POESY POETS POINT POISE
-POKED POKER POKES POLAR POLED POLES POLIO POLKA POLLS POLYP PONDS POOCH POOLS POPES POPPY PORCH
-PORED PORES PORKY PORTS POSED POSER POSES POSIT POSSE POSTS POTTY POUCH POUND POURS POUTS POUTY
-POWER PRAMS PRANK PRATE PRAWN PRAYS PREEN PREPS PRESS PREYS PRICE PRICK PRIDE PRIED PRIES PRIGS
-PRIME PRIMP PRINT PRION PRIOR PRISE PRISM PRIVY PRIZE PROBE PRODS PROMO PROMS PRONE PRONG PROOF
-PROPS PROSE PROUD PROVE PROWL PROWS PROXY PRUDE PRUNE PSALM PSYCH PUCKS PUDGY PUFFS PUFFY PULLS
-PULPS PULPY PULSE PUMAS PUMPS PUNCH PUNKS PUNTS PUPAE PUPIL PUPPY PUREE PURER PURGE PURLS PURRS
-PURSE PUSHY PUTTS PUTTY PYLON PYRES
+PAPER PARCH PARED PARES PARKA PARKS PARRY PARSE PARTS PARTY PASSE PASTA PASTE PASTS PASTY PATCH
+PATES PATHS PATIO PATSY PATTY PAUSE PAVED PAVER PAVES PAWED PAWNS PAYEE PAYER PEACE PEACH PEAKS
+PEAKY PEALS PEARL PEARS PEATS PEATY PECAN PECKS PEDAL PEEKS PEELS PEEPS PEERS PEEVE PELTS PENAL
+PENCE PENNE PENNY PEONY PEPPY PERCH PERIL PERKS PERKY PERMS PESKY PESOS PESTO PESTS PETAL PETER
+PETTY PHASE PHIAL PHONE PHONY PHOTO PIANO PICKS PICKY PIECE PIERS PIETY PIGGY PIKES PILAF PILED
+PILES PILLS PILOT PINCH PINED PINES PINEY PINGS PINKS PINKY PINTO PINTS PINUP PIOUS PIPED PIPER
+PIPES PIPIT PIQUE PISTE PITAS PITCH PITHY PITON PIVOT PIXEL PIXIE PIZZA PLACE PLAID PLAIN PLAIT
+PLANE PLANK PLANS PLANT PLATE PLAYS PLAZA PLEAD PLEAS PLEAT PLIED PLIES PLODS PLONK PLOPS PLOTS
+PLOWS PLOYS PLUCK PLUGS PLUMB PLUME PLUMP PLUMS PLUNK PLUSH POACH PODGY POEMS POESY POETS POINT
+POISE POKED POKER POKES POLAR POLED POLES POLIO POLKA POLLS POLYP PONDS POOCH POOLS POPES POPPY
+POPUP PORCH PORED PORES PORKY PORTS POSED POSER POSES POSIT POSSE POSTS POTTY POUCH POUND POURS
+POUTS POUTY POWER PRAMS PRANK PRATE PRAWN PRAYS PREEN PREPS PRESS PREYS PRICE PRICK PRIDE PRIED
+PRIES PRIGS PRIME PRIMP PRINT PRION PRIOR PRISE PRISM PRIVY PRIZE PROBE PRODS PROMO PROMS PRONE
+PRONG PROOF PROPS PROSE PROUD PROVE PROWL PROWS PROXY PRUDE PRUNE PSALM PSYCH PUCKS PUDGY PUFFS
+PUFFY PULLS PULPS PULPY PULSE PUMAS PUMPS PUNCH PUNKS PUNTS PUPAE PUPIL PUPPY PUREE PURER PURGE
+PURLS PURRS PURSE PUSHY PUTTS PUTTY PYLON PYRES
 QUACK QUADS QUAFF QUAIL QUAKE QUALM QUARK QUART QUASH QUASI QUAYS QUEEN QUEER QUELL QUERY QUEST
 QUEUE QUICK QUIET QUIFF QUILL QUILT QUIPS QUIRE QUIRK QUITE QUITS QUOIT QUOTA QUOTE QUOTH
 RABBI RABID RACED RACER RACES RACKS RADAR RADII RADIO RADON RAFTS RAGED RAGES RAIDS RAILS RAINS
 RAINY RAISE RAJAH RAKED RAKES RALLY RAMEN RAMPS RANCH RANGE RANGY RANKS RANTS RAPID RARER RASPS
-RASPY RATED RATES RATIO RATTY RAVED RAVEL RAVEN RAVER RAVES RAWER RAYON RAZED RAZES RAZOR REACH
-REACT READS READY REALM REAMS REAPS REARM REARS REBAR REBEL REBID REBUS REBUT RECAP RECUR RECUT
-REDID REDUX REEDS REEDY REEFS REEKS REELS REFER REFIT REGAL REHAB REIGN REINS RELAX RELAY RELIC
-RELIT REMIT REMIX RENAL RENDS RENEW RENTS REPAY REPEL REPLY REPOT RERAN RERUN RESET RESIN RESTS
-RETCH RETIE RETRO RETRY REUSE REVEL REVUE RHEAS RHEUM RHINO RHYME RICES RICKS RIDER RIDES RIDGE
-RIFFS RIFLE RIFTS RIGHT RIGID RIGOR RILED RILES RILLS RINDS RINGS RINKS RINSE RIOTS RIPEN RIPER
-RISEN RISER RISES RISKS RISKY RITES RITZY RIVAL RIVEN RIVER RIVET ROACH ROADS ROAMS ROANS ROARS
-ROAST ROBED ROBES ROBIN ROBOT ROCKS ROCKY RODEO ROGER ROGUE ROILS ROLES ROLLS ROMAN ROMPS RONDO
-ROOFS ROOKS ROOMS ROOMY ROOST ROOTS ROPED ROPES ROSES ROSIN ROTAS ROTOR ROUGE ROUGH ROUND ROUSE
-ROUST ROUTE ROUTS ROVED ROVER ROVES ROWAN ROWDY ROWED ROWER ROYAL RUBLE RUDDY RUDER RUFFS RUGBY
-RUING RUINS RULED RULER RULES RUMBA RUMMY RUMOR RUMPS RUNES RUNGS RUNIC RUNNY RUNTS RUPEE RURAL
-RUSES RUSKS RUSTS RUSTY
+RASPY RATED RATER RATES RATIO RATTY RAVED RAVEL RAVEN RAVER RAVES RAWER RAYON RAZED RAZES RAZOR
+REACH REACT READS READY REALM REAMS REAPS REARM REARS REBAR REBEL REBID REBUS REBUT RECAP RECUR
+RECUT REDID REDUX REEDS REEDY REEFS REEKS REELS REFER REFIT REGAL REHAB REIGN REINS RELAX RELAY
+RELIC RELIT REMIT REMIX RENAL RENDS RENEW RENTS REPAY REPEL REPLY REPOT RERAN RERUN RESET RESIN
+RESTS RETCH RETIE RETRO RETRY REUSE REVEL REVUE RHEAS RHEUM RHINO RHYME RICES RICKS RIDER RIDES
+RIDGE RIFFS RIFLE RIFTS RIGHT RIGID RIGOR RILED RILES RILLS RINDS RINGS RINKS RINSE RIOTS RIPEN
+RIPER RISEN RISER RISES RISKS RISKY RITES RITZY RIVAL RIVEN RIVER RIVET ROACH ROADS ROAMS ROANS
+ROARS ROAST ROBED ROBES ROBIN ROBOT ROCKS ROCKY RODEO ROGER ROGUE ROILS ROLES ROLLS ROMAN ROMPS
+RONDO ROOFS ROOKS ROOMS ROOMY ROOST ROOTS ROPED ROPES ROSES ROSIN ROTAS ROTOR ROUGE ROUGH ROUND
+ROUSE ROUST ROUTE ROUTS ROVED ROVER ROVES ROWAN ROWDY ROWED ROWER ROYAL RUBLE RUDDY RUDER RUFFS
+RUGBY RUING RUINS RULED RULER RULES RUMBA RUMMY RUMOR RUMPS RUNES RUNGS RUNIC RUNNY RUNTS RUPEE
+RURAL RUSES RUSKS RUSTS RUSTY
 SABER SABLE SABRE SACKS SADLY SAFER SAFES SAGAS SAGES SAGGY SAILS SAINT SAKES SALAD SALES SALLY
 SALON SALSA SALTS SALTY SALVE SALVO SAMBA SANDS SANDY SANER SAPPY SARIS SASSY SATAY SATED SATES
 SATIN SATYR SAUCE SAUCY SAUNA SAUTE SAVED SAVER SAVES SAVOR SAVOY SAVVY SAWED SAXES SCABS SCALD
@@ -264,16 +266,16 @@ VETCH VEXED VEXES VIALS VIBES VICAR VICES VIDEO VIEWS VIGIL VIGOR VILLA VINES VI
 VIPER VIRAL VIREO VIRUS VISAS VISES VISIT VISOR VISTA VITAL VIVID VIXEN VOCAL VODKA VOGUE VOICE
 VOIDS VOILA VOILE VOLES VOLTS VOMIT VOTED VOTER VOTES VOUCH VOWED VOWEL VROOM VYING
 WACKY WADED WADER WADES WADIS WAFER WAFTS WAGED WAGER WAGES WAGON WAIFS WAILS WAIST WAITS WAIVE
-WAKEN WAKES WALKS WALLS WALTZ WANDS WANED WANES WANLY WANTS WARDS WARES WARMS WARNS WARPS WARTS
-WARTY WASPS WASTE WATCH WATER WATTS WAVED WAVER WAVES WAXED WAXEN WAXES WEALS WEANS WEARS WEARY
-WEAVE WEDGE WEEDS WEEDY WEEKS WEENY WEEPS WEEPY WEFTS WEIGH WEIRD WEIRS WELDS WELLS WELSH WELTS
-WENDS WHACK WHALE WHARF WHEAT WHEEL WHELK WHELP WHERE WHETS WHICH WHIFF WHILE WHIMS WHINE WHINY
-WHIPS WHIRL WHIRR WHIRS WHISK WHIST WHITE WHIZZ WHOLE WHOOP WHORL WHOSE WICKS WIDEN WIDER WIDOW
-WIDTH WIELD WIKIS WILDS WILES WILLS WILTS WIMPS WIMPY WINCE WINCH WINDS WINDY WINED WINES WINGS
-WINKS WIPED WIPER WIPES WIRED WIRES WISER WISPS WISPY WITCH WITTY WIVES WOKEN WOLFS WOMAN WOMBS
-WOMEN WONKY WOODS WOODY WOOED WOOER WOOFS WOOLS WOOLY WOOZY WORDS WORDY WORKS WORLD WORMS WORMY
-WORRY WORSE WORST WORTH WOULD WOUND WOVEN WOWED WRACK WRAPS WRATH WREAK WRECK WRENS WREST WRING
-WRIST WRITE WRITS WRONG WROTE WRUNG WRYLY
+WAKED WAKEN WAKES WALKS WALLS WALTZ WANDS WANED WANES WANLY WANNA WANTS WARDS WARES WARMS WARNS
+WARPS WARTS WARTY WASPS WASTE WATCH WATER WATTS WAVED WAVER WAVES WAXED WAXEN WAXES WEALS WEANS
+WEARS WEARY WEAVE WEDGE WEEDS WEEDY WEEKS WEENY WEEPS WEEPY WEFTS WEIGH WEIRD WEIRS WELDS WELLS
+WELSH WELTS WENDS WHACK WHALE WHARF WHEAT WHEEL WHELK WHELP WHERE WHETS WHICH WHIFF WHILE WHIMS
+WHINE WHINY WHIPS WHIRL WHIRR WHIRS WHISK WHIST WHITE WHIZZ WHOLE WHOOP WHORL WHOSE WICKS WIDEN
+WIDER WIDOW WIDTH WIELD WIKIS WILDS WILES WILLS WILTS WIMPS WIMPY WINCE WINCH WINDS WINDY WINED
+WINES WINGS WINKS WIPED WIPER WIPES WIRED WIRES WISED WISER WISPS WISPY WITCH WITTY WIVES WOKEN
+WOLFS WOMAN WOMBS WOMEN WONKY WOODS WOODY WOOED WOOER WOOFS WOOLS WOOLY WOOZY WORDS WORDY WORKS
+WORLD WORMS WORMY WORRY WORSE WORST WORTH WOULD WOUND WOVEN WOWED WRACK WRAPS WRATH WREAK WRECK
+WRENS WREST WRING WRIST WRITE WRITS WRONG WROTE WRUNG WRYLY
 XENON XYLEM
 YACHT YAHOO YANKS YARDS YARNS YAWED YAWLS YAWNS YEARN YEARS YEAST YELLS YELPS YETIS YIELD YIKES
 YODEL YOGIS YOKED YOKEL YOKES YOLKS YOUNG YOURS YOUTH YOWLS YUCCA YUCKY YUMMY YURTS

@@ -10,7 +10,7 @@ test "a seed always opens the same playable island" (seed: u32) {
 
 // The first draw for each of these has three columns that no letter can lift.
 test "a poor opening is drawn again" {
-  for seed in [174, 2261, 3171] {
+  for seed in [3288, 3512, 4345] {
     home = Game.open("Test", seed, listed).replay(listed) else panic("the opening is illegal")
     expect columns.count(column => home.raft.upright(column).lifting_letters().is_empty()) <= 2
   }
