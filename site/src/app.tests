@@ -423,3 +423,18 @@ test "a game that was saved before the lists grew is rescored, and keeps its bes
   tab.reload()
   expect shown(tab, ".harvest").starts_with("PEE") and shown(tab, ".scores dd") == "1|7|3"
 }
+
+test "a blank slot doesn't count a word that no listed word would make" {
+  // _IA could only be VIA, and no listed word ends in V.
+  tab = open_on("ETHER PASTA CHILI")
+  expect shown(tab, ".outlook") == "0 words|1 word|2 words|1 word|0 words"
+  spell(tab, "z")
+  expect shown(tab, ".outlook") == "ZCP → 5|1 word|2 words|1 word|0 words"
+}
+
+test "a blank slot doesn't count a word that only used words would make" {
+  // Only EJECT and FJORD would make JAM.
+  (second, count) = each(("ABOUT", "9 words"), ("FJORD", "8 words"))
+  tab = open_on("EJECT {second} SMILE TABLE")
+  expect tab.texts(css(".pattern"))[1] == "_AM" and tab.texts(css(".outlook"))[1] == count
+}
