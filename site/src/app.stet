@@ -18,6 +18,7 @@ claim before Progress.lay(_, _, _, given) { given == listed }
 claim before Progress.note_hint(_, _, given) { given == listed }
 claim before Keys.new(_, _, given) { given == listed }
 claim before hint.find(_, given) { given == listed }
+claim before hint.word_count(_, _, given) { given == listed }
 
 fn press(event: KeyEvent) {
   if event.ctrl or event.meta or event.alt { return }
@@ -54,7 +55,7 @@ view Page() {
       <Menu/>
     </header>
     <div id="board" tabindex="-1">
-      <Scene home={session.home} draft={session.draft} forecast={session.forecast}/>
+      <Scene home={session.home} draft={session.draft} forecast={session.forecast} word_counts={session.word_counts}/>
     </div>
     <div class="below" on.keydown={keep_enter(event)}>
       if session.home.raft.is_dry() { <Controls/> } else { <Ending/> }

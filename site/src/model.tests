@@ -154,7 +154,8 @@ fn expect_draft(tab: BrowserTab, island: Model, typed: Str) {
   expect tab.texts(css(".outlook")) == places.map(column => if column < at {
     "{island.would_read(column, typed[column])} → {island.would_float(column, typed[column])}"
   } else {
-    island.lifters(column).size.with_noun("word", "words")
+    made = island.answers(column).map(word => island.would_read(column, word[column]))
+    Set.of(made).size.with_noun("word", "words")
   })
 
   rising = places[..at].filter(column => island.lifters(column).has(typed[column]))

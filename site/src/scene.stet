@@ -23,7 +23,7 @@ fn describe(raft: Raft, column: Column) -> Text {
   "Column {column + 1}: {upright.text()}, {kind}, buoyancy {raft.floor[column]}{hut}."
 }
 
-pub view Scene(home: Island, draft: List<Letter>, forecast: Raft?) {
+pub view Scene(home: Island, draft: List<Letter>, forecast: Raft?, word_counts: List<Int>) {
   raft = home.raft
   label = columns.map(column => describe(raft, column)).join(" ")
 
@@ -40,7 +40,7 @@ pub view Scene(home: Island, draft: List<Letter>, forecast: Raft?) {
     <Water/>
     for column in columns {
       <Gauge raft={raft} column={column}/>
-      if raft.is_dry() { <Slot raft={raft} column={column} draft={draft}/> }
+      if raft.is_dry() { <Slot raft={raft} column={column} draft={draft} word_count={word_counts[column]}/> }
     }
   </svg>
 }
@@ -120,7 +120,7 @@ view Gauge(raft: Raft, column: Column) {
   </g>
 }
 
-view Slot(raft: Raft, column: Column, draft: List<Letter>) {
+view Slot(raft: Raft, column: Column, draft: List<Letter>, word_count: Int) {
   <g class="slot" transform="translate({center_of(column)} 38)">
     if draft.get(column) is some(letter) {
       upright = raft.upright(column).under(letter)
@@ -134,7 +134,7 @@ view Slot(raft: Raft, column: Column, draft: List<Letter>) {
       now = raft.upright(column)
       <rect class="blank" class.next={column == draft.size} x="-40" width="80" height="44" rx="11"/>
       <text class="pattern" y="29">"_{Char(now.top)}{Char(now.middle)}"</text>
-      <text class="outlook" y="66">{now.lifting_letters().size.with_noun("word", "words")}</text>
+      <text class="outlook" y="66">{word_count.with_noun("word", "words")}</text>
     }
   </g>
 }

@@ -1,6 +1,7 @@
 // The game in progress, and the word that's being typed.
 import locale
 import storage
+import ./rules/floor { columns }
 import ./rules/game { Game }
 import ./rules/hint { Hint }
 import ./rules/island { Raft, Refusal }
@@ -37,6 +38,7 @@ pub live is_hinted = @playing.is_hinted()
 pub live advice: Hint? = if @is_hinted { hint.find(@home, listed) } else { none }
 
 pub live keys = Keys(@home, @typed, listed)
+pub live word_counts: List<Int> = columns.map(column => hint.word_count(@home, column, listed))
 
 fn todays_game() -> Game {
   today = locale.local_date(Clock.now()) else return random_game()

@@ -1,7 +1,7 @@
-// Which column is in most danger, and which word would help it.
+// Which column is in most danger, and which words would help a column.
 import ./floor { Column, columns, full_buoyancy, sag }
 import ./island { Island, Raft }
-import ./words { Word }
+import ./words { Word, letters }
 
 pub data Hint { word: Word, column: Column }
 
@@ -40,6 +40,18 @@ pub fn most_endangered(raft: Raft) -> Column {
 
 spec fn is_answer(island: Island, word: Word, column: Column) -> Bool {
   not island.used.has(word) and island.raft.after(word).upright(column).is_word()
+}
+
+// How many three-letter words the unused words of `choices` could make of this column.
+pub fn word_count(island: Island, column: Column, choices: [Word]) -> Int {
+  claim result == letters.count(letter => any word in choices {
+    word[column] == letter and is_answer(island, word, column)
+  })
+
+  // Nobody hunts for a word that isn't there, or gives up on a column that can be lifted.
+  claim (result == 0) == not any word in choices { is_answer(island, word, column) }
+
+  island.raft.upright(column).lifting_letters().size
 }
 
 // Names a word of `choices` for the most endangered column. If that has none, it goes on to the
