@@ -31,6 +31,7 @@ Help:
 - The most endangered column is the lowest critical one, or else the lowest of all. In a tie, it's one with a hut, and then the leftmost.
 - If any unused word would lift that column, the hint names one. Otherwise it names one for a column that's in as much danger as any that can be lifted, and there's no hint only if none can be.
 - A hint floods a hut only if every unused word would.
+- The count under a blank slot is of the three-letter words that some unused word would make in that column, whatever is typed in the other slots. So it's 0 just when no unused word can lift the column.
 - A key fades just when it leads to no unused word. Any other key is green just when it lifts the column that's being typed over.
 
 Saving and scores:
@@ -50,7 +51,7 @@ Openings:
 ### Where the proofs stop
 
 - They're about the functions in site/src/rules/, for any word list, and for calls that return. They don't say that nothing panics, or that the search for an opening ends.
-- It's proved that the page gives the whole built-in list to openings, each move, the keys and the hint. That relies on Stet's experimental model of a page. Nothing else is proved of session.stet or the views.
+- It's proved that the page gives the whole built-in list to openings, each move, the keys, the counts and the hint. That relies on Stet's experimental model of a page. Nothing else is proved of session.stet or the views.
 - They start from a save that could be read. One that can't be, as after an edit by hand, is set aside along with its best scores and its hints.
 - They take for granted which three letters count as a word, and the rule about days needs a list with no repeats.
 - A browser has no lock on its storage, so of two tabs that save within a few milliseconds, one may still lose its move. A browser that's killed can lose its last minute of moves.
@@ -64,7 +65,7 @@ Openings:
 
 - The three letters that count as a word are exactly those on the short list, and neither list has repeats. Every case is tried.
 - The search for an opening ends. It's tried once with each word in the middle.
-- What the page shows and does. site/src/model.tests plays 36 games from two tabs, and compares the island, keys, arrows, forecast, hint, logbook, scores and copied result with a plain version that shares no code with the rules.
+- What the page shows and does. site/src/model.tests plays 36 games from two tabs, and compares the island, keys, counts, arrows, forecast, hint, logbook, scores and copied result with a plain version that shares no code with the rules.
 - The page gives the built-in list to resuming and refusals too.
 - Today's island goes by the player's own date, and is the same for everyone on that date. A game that has begun is kept overnight.
 - The ending and the copied result mention an earlier try just when the island is marked so.

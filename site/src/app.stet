@@ -55,7 +55,12 @@ view Page() {
       <Menu/>
     </header>
     <div id="board" tabindex="-1">
-      <Scene home={session.home} draft={session.draft} forecast={session.forecast} word_counts={session.word_counts}/>
+      <Scene
+        home={session.home}
+        draft={session.draft}
+        forecast={session.forecast}
+        word_counts={session.word_counts}
+      />
     </div>
     <div class="below" on.keydown={keep_enter(event)}>
       if session.home.raft.is_dry() { <Controls/> } else { <Ending/> }

@@ -40,7 +40,9 @@ pub view Scene(home: Island, draft: List<Letter>, forecast: Raft?, word_counts: 
     <Water/>
     for column in columns {
       <Gauge raft={raft} column={column}/>
-      if raft.is_dry() { <Slot raft={raft} column={column} draft={draft} word_count={word_counts[column]}/> }
+      if raft.is_dry() {
+        <Slot raft={raft} column={column} draft={draft} word_count={word_counts[column]}/>
+      }
     }
   </svg>
 }

@@ -51,7 +51,10 @@ pub fn word_count(island: Island, column: Column, choices: [Word]) -> Int {
   // Nobody hunts for a word that isn't there, or gives up on a column that can be lifted.
   claim (result == 0) == not any word in choices { is_answer(island, word, column) }
 
-  island.raft.upright(column).lifting_letters().size
+  letters.count(letter => {
+    island.raft.upright(column).under(letter).is_word()
+      and choices.any(word => word[column] == letter and not island.used.has(word))
+  })
 }
 
 // Names a word of `choices` for the most endangered column. If that has none, it goes on to the
