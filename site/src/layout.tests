@@ -1,6 +1,6 @@
 // What fits in the window, and whether the lines under the slots can be read.
 import test_tabs { BrowserTab, css }
-import ./helpers { open_sample, spell }
+import ./helpers { layers_of, open_on, open_sample, play, spell }
 
 with test_tabs
 
@@ -46,4 +46,44 @@ test "the lines under the slots can be read on a phone, blank or typed" {
   expect_readable_lines(tab)
   spell(tab, "cabby")
   expect_readable_lines(tab)
+}
+
+// What browsers leave of common phones, tablets and laptops.
+const windows: List<(Int, Int)> = [
+  (360, 650), (375, 667), (390, 664), (414, 719), (360, 740), (412, 839),
+  (768, 950), (1024, 690), (1280, 630), (1366, 650), (1536, 730), (1920, 950),
+]
+
+test "the buttons are in view in every common window, with the longest messages" {
+  set_time_limit(120s)
+  tab = open_sample()
+
+  // The hint then has to say that it has passed over the worst column.
+  play(tab, "clean")
+  for step in ["", "Hint", "Clear"] {
+    if step != "" { tab.click(step) }
+    for (width, height) in windows {
+      tab.resize(width, height)
+      expect_buttons_in_view(tab, width, height)
+    }
+  }
+}
+
+// These make WWW, WMM beside WMM, and HMM beside HMM in bold.
+test "the lines under the slots can be read in every common window, with the widest letters" {
+  set_time_limit(120s)
+  (words, typed) = each(
+    ("ETHER TENSE ABOUT", ""),
+    ("ABOUT SWAMP SWAMI", "wwwww"),
+    ("ABOUT COMMA MUMMY", "wwwww"),
+    ("ABOUT COMMA MUMMY", "hhhhh"),
+  )
+
+  tab = open_on(words)
+  expect layers_of(tab) == words
+  spell(tab, typed)
+  for (width, height) in windows {
+    tab.resize(width, height)
+    expect_readable_lines(tab)
+  }
 }
