@@ -71,6 +71,7 @@ Openings:
 - The ending and the copied result mention an earlier try just when the island is marked so.
 - A save is read back whole, one from before islands were remembered still opens, a damaged game gives way to today's island, and play goes on if the browser can't save.
 - Enter lays a typed or clicked word, whichever buttons came before, and holding it down lays no more than one press would. The keyboard's buttons don't scroll the page.
+- In twelve common windows, from 360 by 650 to 1920 by 950, Hint, Clear and "Lay the reeds" are in view without scrolling, and the lines under the slots are at least 11 pixels in size and clear of each other. That's in Chromium. A shorter window, such as a phone's held sideways, scrolls.
 - A hint is counted once for each week in which it's asked for, even if there's no word to name.
 - Among the words that the rules allow it, the hint prefers one that leaves the island in better shape. That has one example.
 

@@ -18,11 +18,12 @@
 
 body { margin: 0; background: var(--lake); color: var(--foam) }
 
-/* The lake */
+/* The lake takes the height that the rest leaves. Below 298px, the lines under the slots would be
+   smaller than 11px. */
 .scene {
   display: block;
   width: 100%;
-  height: min(96.8vw, max(330px, 100dvh - 345px), 620px);
+  height: min(96.8vw, max(298px, 100dvh - var(--rest, 345px)), 620px);
   background: linear-gradient(var(--sky), #fdeccb 55%);
   user-select: none;
 }
@@ -70,7 +71,8 @@ body { margin: 0; background: var(--lake); color: var(--foam) }
 .blank { fill: #ffffff70; stroke: #56707a; stroke-width: 1.5; stroke-dasharray: 5 5 }
 .blank.next { fill: #fff; stroke: var(--ink); stroke-width: 2.5; stroke-dasharray: none }
 .scene .pattern { font-size: 18px; letter-spacing: 2px; fill: #56707a }
-.scene .outlook { font-size: 15px; font-weight: 400 }
+.scene .outlook { font-size: 17px; font-weight: 400 }
+.typed .outlook { word-spacing: -.1em }
 .scene .lifted .outlook { font-weight: 700; fill: #1c5713 }
 
 @keyframes flow { to { transform: translateX(60px) } }
@@ -131,9 +133,20 @@ body { margin: 0; background: var(--lake); color: var(--foam) }
 
 /* A phone keeps room for wrapped messages, so that the keys don't move under a finger. */
 @media (max-width: 36rem) {
-  .scene { height: min(96.8vw, max(250px, 100dvh - 410px)) }
+  .scene { --rest: 410px }
   .messages { min-height: 4.6rem }
   .messages p { font-size: .875rem; line-height: 1.25 }
+}
+
+/* On a short phone, the masthead and the keyboard give up some height to the lake. */
+@media (max-width: 36rem) and (max-height: 45rem) {
+  .scene { --rest: 360px }
+  .masthead { row-gap: .1rem; padding-top: .4rem }
+  .masthead :is(h1, dd) { font-size: 1.25rem }
+  .messages { min-height: 4.4rem }
+  .key { height: 2.5rem }
+  .controls .actions { margin-top: .5rem }
+  .controls .actions button { min-height: 2.5rem }
 }
 
 /* The menu, the ending and the logbook */
