@@ -39,7 +39,7 @@ Saving and scores:
 - A saved game is resumed just when it's legal: it has three or more words, all listed, none twice, and none after a flood. Its island is the one that those words make.
 - The logbook has a row for each word that the player laid, with the island as that word left it. Its last row is the present island, and its dry rows are the score. The copied result is made from the same rows.
 - Laying a word raises "Best" to the game's score, if that's higher. It does the same for "Best unaided" just when the island has had no hint, in this game or an earlier one. A hint or a new island changes neither.
-- No move forgets that an island has had a hint, even if its game was set aside as illegal. The islands that are marked as having had one on an earlier try are just those that had had one when the saved game began.
+- Asking for a hint marks its island, and no move forgets that, even if the game is set aside as illegal. An island is marked as having had hints on an earlier try just if it had had one when the saved game began.
 - A word or a hint keeps all of the game's earlier words and hints.
 - If the saved game's words are no longer those that the player saw, as when another tab has just moved, then a word, a hint or a new island does nothing. Such a press of Hint isn't counted.
 
@@ -53,8 +53,8 @@ Openings:
 - They're about the functions in site/src/rules/, for any word list, and for calls that return. They don't say that nothing panics, or that the search for an opening ends.
 - It's proved that the page gives the whole built-in list to openings, each move, the keys, the counts and the hint. That relies on Stet's experimental model of a page. Nothing else is proved of session.stet or the views.
 - They start from a save that could be read. One that can't be, as after an edit by hand, is set aside along with its best scores and its hints.
-- They take for granted which three letters count as a word, and the rule about days needs a list with no repeats.
-- A browser has no lock on its storage, so of two tabs that save within a few milliseconds, one may still lose its move. A browser that's killed can lose its last minute of moves.
+- They take for granted which three letters count as a word, and that the counts try each letter once. The rule about days needs a list with no repeats.
+- A browser has no lock on its storage, so of two tabs that save within a few milliseconds, one may still lose its move. A browser that's killed can lose its last minute of moves, and one that can't save forgets moves and hints at a reload.
 
 ### Checked at run time
 
