@@ -2,15 +2,31 @@
 
 A word game on a floating island. Each week you lay a five-letter word on top, and the bottom layer rots. Columns that spell a word downward rise, the others sag, and the huts slide toward the soggy parts. Your score is the number of weeks that everyone stays dry.
 
-Type or tap a word, see what it would do, and press Enter. Backspace erases, and Escape clears. Green keys lift the column that you're typing over. There's a daily island and there are random ones, and the browser keeps your game and best scores.
+Type or tap a word, see what it would do, and press Enter. Backspace erases, and Escape clears. Green keys lift the column that you're typing over. There's a daily island and there are drifting ones, and the browser keeps each island's game and your best scores.
 
-"Best unaided" counts only the weeks that were laid before an island's first hint, in any game on it. An island is known by its title, and a hint counts even if it has no word to name. If a game begins on an island that has had one, its ending and its copied result add "after hints on an earlier try".
+"Best unaided" counts only the weeks that were laid before an island's first hint, in any try on it. An island is known by its title, and a hint counts even if it has no word to name. If a try begins on an island that has had one, its ending and its copied result add "after hints on an earlier try".
 
     stet run --watch    # serves the page
     stet test           # runs the tests
     stet prove          # proves the claims
 
 It's written in Stet, whose pages are experimental. The rules are in site/src/rules/, the state is in site/src/session.stet, and the other files there are views.
+
+## Coming back
+
+- **Every island keeps its game.** However you reach one, its latest try goes on where you left it. Each tab stays on its own island, and tabs that are on the same one share its game.
+- **Tries.** Once a try has a word, "Start again" begins the next, from the island's opening. A try that's left so before a flood is given up. From the second on, its number follows the title.
+- **Feathers.** A daily island earns one when its first try reaches 10 weeks dry, if the tenth word is laid on the island's own date, by your clock. Hints are allowed. The streak is the run of dates with feathers that ends today or, if today has none, yesterday.
+- **The almanac** has the streak, the longest streak, and a row for each island where you've laid a word: daily ones first, newest first, and then drifting ones, lowest first. Its field goes to a date from 2027-01-01 to today, or a number from 1 to 99999.
+- **A new day.** The page loads on today's island, unless you've laid a word, asked for a hint, started again or chosen an island today. Then it loads on the island where you last did one of those, in any tab. An open page stays put at midnight.
+- **A save from before the almanac** opens on its game, which becomes that island's first try, with no feather for weeks that it already has.
+- **A kept game that isn't legal** is set aside alone, and its hints still count against its island.
+
+These must always hold:
+
+- Going to another island, or playing there, never loses or changes a word, hint or result of this one.
+- Once an island's first try has ended, nothing that you play changes its weeks, its hints or whether it earned a feather.
+- Both streaks agree with the feathers in the almanac.
 
 ## The rules
 
