@@ -13,7 +13,8 @@ import ./session
 // The rules are proved for any list of words, and these get the whole built-in one.
 claim before Game.daily(_, given) { given == listed }
 claim before Game.open(_, _, given) { given == listed }
-claim before Progress.begin(_, _, _, given) { given == listed }
+claim before Progress.opening_of(_, _, given) { given == listed }
+claim before Progress.start_again(_, _, _, given) { given == listed }
 claim before Progress.lay(_, _, _, given) { given == listed }
 claim before Progress.note_hint(_, _, given) { given == listed }
 claim before Keys.new(_, _, given) { given == listed }
@@ -46,7 +47,7 @@ fn keep_enter(event: KeyEvent) {
 view Page() {
   <main id="page" class="dark" tabindex="-1" on.keydown={press(event)}>
     <header class="masthead" on.keydown={keep_enter(event)}>
-      <hgroup><h1>"A Fresh Floor of Reeds"</h1><p>{session.playing.title}</p></hgroup>
+      <hgroup><h1>"A Fresh Floor of Reeds"</h1><p>{session.heading}</p></hgroup>
       <dl class="scores">
         <div><dt>"Weeks dry"</dt><dd>"{session.home.dry_weeks}"</dd></div>
         <div><dt>"Best"</dt><dd>"{session.progress.best}"</dd></div>

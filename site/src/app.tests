@@ -1,6 +1,8 @@
 import test_tabs { BrowserTab, css, open_blank_tab, open_tab, wait }
 import time { Date }
-import ./helpers { layers_of, move_unheard, open_on, open_sample, play, shown, spell }
+import ./helpers {
+  choose, layers_of, move_unheard, open_old_save, open_on, open_sample, play, shown, spell,
+}
 import ./rules/game { Game }
 import ./rules/words { listed }
 
@@ -162,40 +164,36 @@ test "an old ending doesn't wipe out the game that another tab has begun" {
   tab = open_sample()
   play(tab, "fizzy dizzy fuzzy jazzy tizzy pizza")
   move_unheard(tab, other => {
-    other.click("Build another island")
+    other.click("Start again")
     play(other, "cabby")
   })
 
-  tab.click("Build another island")
-  expect layers_of(tab).ends_with("CABBY")
+  tab.click("Start again")
+  expect layers_of(tab).ends_with("CABBY") and shown(tab, "hgroup p") == "Sample, try 2"
 }
 
 test "no move in a tab that's behind changes the save" {
   set_time_limit(120s)
   tab = open_sample()
-  move = each("Lay the reeds", "Hint", "Today's island", "A random island", "Build another island")
-  is_over = move == "Build another island"
-  if is_over { play(tab, "fizzy dizzy fuzzy jazzy tizzy pizza") } else { spell(tab, "reeds") }
-  if move == "Today's island" or move == "A random island" { tab.click("New island") }
-  (leaves, line) = each((false, "cabby"), (true, ""), (true, "cabby"))
-  move_unheard(tab, other => {
-    if leaves or is_over {
-      other.click("New island")
-      other.click("Today's island")
-    }
+  (move, is_over) =
+    each(("Lay the reeds", false), ("Hint", false), ("Start again", false), ("Start again", true))
 
+  play(tab, "fizzy")
+  if is_over { play(tab, "dizzy fuzzy jazzy tizzy pizza") } else { spell(tab, "reeds") }
+  if move == "Start again" and not is_over { tab.click("New island") }
+  (restarts, line) = each((false, "cabby"), (true, ""), (true, "cabby"))
+  move_unheard(tab, other => {
+    if restarts or is_over { choose(other, "Start again") }
     play(other, line)
   })
 
-  newest = tab.stored(:local, "reeds")
+  newest = tab.stored(:local, "almanac")
   tab.click(move)
-  expect tab.stored(:local, "reeds") == newest
+  expect newest is not none and tab.stored(:local, "almanac") == newest
 }
 
 test "a damaged game gives way to today's island" {
-  tab = open_tab("/")
-  tab.store(:local, "reeds", `{"current":{"title":"Bad","laid":["ETHER"]},"best":4}`)
-  tab.reload()
+  tab = open_old_save(`{"current":{"title":"Bad","laid":["ETHER"]},"best":4}`)
   expect shown(tab, "hgroup p").starts_with("Island of") and shown(tab, ".scores dd") == "0|4|0"
 }
 
@@ -229,8 +227,7 @@ test "leaving an island asks first, and today's island is always the same" {
   tab.click("New island")
   tab.click("Stay here")
   expect shown(tab, ".scores dd") == "1|1|1" and tab.count(css(".typed")) == 2
-  tab.click("New island")
-  tab.click("Today's island")
+  choose(tab, "Start again")
   expect shown(tab, ".layer text") == opening and tab.count(css(".typed")) == 0
 }
 
@@ -344,8 +341,7 @@ test "a hint saves a hut before it lifts a sunken column that no hut can reach" 
 }
 
 test "a hint is found even when the only answers are at the end of the list" {
-  tab = open_tab("/")
-  tab.store(:local, "reeds", `{"current":{"title":"Late","laid":["ABOUT","UNDER","OCEAN"]}}`)
+  tab = open_on("ABOUT UNDER OCEAN")
 
   // Only YOU ends in OU.
   tab.click("Hint")

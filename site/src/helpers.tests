@@ -1,13 +1,24 @@
 // Steps and questions that the page tests share.
-import test_tabs { BrowserTab, css, open_tab }
+import test_tabs { BrowserTab, css, open_blank_tab }
+
+// The poor line floods the islands of 2027-02-28 and 2027-03-01 in week 6. The good one keeps the
+// second of those dry for ten weeks.
+pub const poor_line = "fizzy jazzy dizzy fuzzy pizza woozy"
+pub const good_line = "mocha egret geode apron reign riser elope recap agate tamer"
+
+// Opens the page with nothing saved but this, from before there was an almanac.
+pub fn open_old_save(save: Str) -> BrowserTab {
+  tab = open_blank_tab()
+  tab.store(:local, "almanac", none)
+  tab.store(:local, "reeds", save)
+  tab.visit("/")
+  tab
+}
 
 // Opens the page on a game of these words, oldest first.
 pub fn open_on(words: Str) -> BrowserTab {
-  tab = open_tab("/")
   laid = words.replace(" ", `","`)
-  tab.store(:local, "reeds", `{"current":{"title":"Sample","laid":["` + laid + `"]}}`)
-  tab.reload()
-  tab
+  open_old_save(`{"current":{"title":"Sample","laid":["` + laid + `"]}}`)
 }
 
 pub fn open_sample() -> BrowserTab { open_on("ETHER TENSE ABOUT") }
@@ -23,12 +34,19 @@ pub fn play(tab: BrowserTab, line: Str) {
   }
 }
 
+// Presses one of the buttons behind "New island".
+pub fn choose(tab: BrowserTab, button: Str) {
+  tab.click("New island")
+  tab.click(css("dialog button", text: button))
+}
+
 // Both tabs act at once: `other` moves, and its save lands before `tab` hears of it.
 pub fn move_unheard(tab: BrowserTab, move: fn(BrowserTab)) {
-  other = open_tab("/", browser: "other")
-  other.store(:local, "reeds", tab.stored(:local, "reeds"))
+  other = open_blank_tab(browser: "other")
+  for key in ["reeds", "almanac"] { other.store(:local, key, tab.stored(:local, key)) }
+  other.visit("/")
   move(other)
-  tab.store(:local, "reeds", other.stored(:local, "reeds"), is_heard: false)
+  tab.store(:local, "almanac", other.stored(:local, "almanac"), is_heard: false)
 }
 
 pub fn shown(tab: BrowserTab, selector: Str) -> Text { tab.texts(css(selector)).join("|") }

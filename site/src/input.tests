@@ -4,7 +4,18 @@ import ./helpers { layers_of, open_sample, play, spell }
 
 with test_tabs
 
-type Detour = nothing | help | stay | todays_island | random_island | flood | hint | erase | lay
+type Detour =
+  | nothing
+  | help
+  | stay
+  | todays_island
+  | random_island
+  | flood
+  | again
+  | again_after_flood
+  | hint
+  | erase
+  | lay
 
 fn take_detour(tab: BrowserTab, detour: Detour, push: fn(Str)) {
   labels: List<Text> = match detour {
@@ -16,6 +27,14 @@ fn take_detour(tab: BrowserTab, detour: Detour, push: fn(Str)) {
     :flood => {
       play(tab, "fizzy dizzy fuzzy jazzy tizzy pizza")
       ["Build another island"]
+    }
+    :again => {
+      play(tab, "fizzy")
+      ["New island", "Start again"]
+    }
+    :again_after_flood => {
+      play(tab, "fizzy dizzy fuzzy jazzy tizzy pizza")
+      ["Start again"]
     }
     :hint => ["Hint", "Clear"]
     :erase => ["Q", "Erase"]

@@ -22,7 +22,7 @@ action copy_result() {
 
   rows =
     session.playing.weeks().map(week => columns.map(column => square(week.raft, column)).join(""))
-  text = "A Fresh Floor of Reeds\n{session.playing.title}: {outcome()}\n" + rows.join("\n")
+  text = "A Fresh Floor of Reeds\n{session.heading}: {outcome()}\n" + rows.join("\n")
   if await Clipboard.write(text) {
     toasts.show("Copied.", kind: :success)
   } else {
@@ -40,7 +40,8 @@ pub view Ending() {
     </div>
     <div class="actions">
       <button on.click={copy_result()}>"Copy result"</button>
-      <button class="primary" on.click={session.begin(false)}>"Build another island"</button>
+      <button on.click={session.start_again()}>"Start again"</button>
+      <button class="primary" on.click={session.go_to_random()}>"Build another island"</button>
     </div>
   </section>
 }

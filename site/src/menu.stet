@@ -44,20 +44,41 @@ view Help(on.close) {
 }
 
 view NewIsland(on.close) {
-  fn choose(is_todays: Bool) {
-    session.begin(is_todays)
-    on.close()
-  }
-
   <dialog.Dialog aria-label="Choose an island" on.close={on.close()}>
     <h2>"Leave this island?"</h2>
-    <p>
-      "You'll start again from week 1, and keep your best scores. Today's island is the same for everyone."
-    </p>
+    <p>"Its game will be here when you come back. Today's island is the same for everyone."</p>
+    if session.playing.has_begun() and session.home.raft.is_dry() {
+      <p>"If you start again, you give up this try, and begin the next from week 1."</p>
+    }
     <div class="actions">
       <button on.click={on.close()}>"Stay here"</button>
-      <button on.click={choose(true)}>"Today's island"</button>
-      <button class="primary" on.click={choose(false)}>"A random island"</button>
+      if session.playing.has_begun() {
+        <button
+          on.click={
+            session.start_again()
+            on.close()
+          }
+        >
+          "Start again"
+        </button>
+      }
+      <button
+        on.click={
+          session.go_to_todays()
+          on.close()
+        }
+      >
+        "Today's island"
+      </button>
+      <button
+        class="primary"
+        on.click={
+          session.go_to_random()
+          on.close()
+        }
+      >
+        "A random island"
+      </button>
     </div>
   </dialog.Dialog>
 }

@@ -2,7 +2,7 @@
 // That's written from README.md, and must share no code with rules/, or a slip would be in both.
 import random
 import test_tabs { BrowserTab, css, open_tab, wait }
-import ./helpers { layers_of, play, shown, spell }
+import ./helpers { choose, layers_of, play, shown, spell }
 
 with test_tabs
 
@@ -97,7 +97,7 @@ fn Player.lay(edit self, word: Str) {
 
 // Starts on the island that the tab shows.
 fn Player.begin(edit self, tab: BrowserTab) {
-  @title = shown(tab, "hgroup p")
+  @title = shown(tab, "hgroup p").cut(',').0
   @now = opening_of(tab)
   @weeks = []
   @hinted = []
@@ -275,12 +275,13 @@ test "the page agrees with a plain version, through three games played from two 
 
     // Today's island is played again, either at once or after a random one.
     if game == seed % 2 {
-      tabs[0].click("New island")
-      tabs[0].click("Today's island")
+      choose(tabs[0], "Today's island")
+      tabs[0].click("Start again")
     } else {
       tabs[0].click("Build another island")
     }
 
+    tabs[1].reload()
     player.begin(tabs[0])
     expect_game(tabs[1], player)
   }

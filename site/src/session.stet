@@ -1,23 +1,32 @@
-// The game in progress, and the word that's being typed.
+// The island that this tab is on, its game, and the word that's being typed.
 import locale
 import storage
+import time
 import ./rules/floor { columns }
 import ./rules/game { Game }
 import ./rules/hint { Hint }
 import ./rules/island { Raft, Refusal }
 import ./rules/keys { Keys }
-import ./rules/progress { Progress }
+import ./rules/place { Place, last_number }
+import ./rules/progress { OldSave, Progress }
 import ./rules/words { Letter, Word, listed, word_size }
 
-live saved = storage.slot("reeds", Progress())
-var first_game = todays_game()
+// The old save is only read. A tab that's still running the old page writes it whole, and would
+// wipe out an almanac that was kept under the same key.
+live old_save = storage.slot("reeds", OldSave {})
+live saved = storage.slot("almanac", Progress(@old_save.value))
+pub live progress = @saved.value
+
+// Each tab has its own island, and this is how that opens.
+var opening: Game = first_opening()
 pub var draft: List<Letter> = []
 
 // Whether the player has just tried to lay a word that isn't finished.
 pub var was_too_short = false
 
-pub live progress = @saved.value
-pub live playing: Game = @progress.resumed(@first_game, listed)
+pub live playing: Game = @progress.resumed(@opening, listed)
+live try_number = @progress.islands.get(@opening.title)?.count() else 1
+pub live heading: Text = @opening.title + (if @try_number > 1 { ", try {@try_number}" } else { "" })
 pub live home = @playing.replay(listed) else panic("only a legal game is resumed")
 pub live typed: Text = @draft.map(letter => "{Char(letter)}").join("")
 live finished: Word? = Word.of(@typed)
@@ -40,20 +49,37 @@ pub live advice: Hint? = if @is_hinted { hint.find(@home, listed) } else { none 
 pub live keys = Keys(@home, @typed, listed)
 pub live word_counts: List<Int> = columns.map(column => hint.word_count(@home, column, listed))
 
-fn todays_game() -> Game {
-  today = locale.local_date(Clock.now()) else return random_game()
-  Game.daily(today, listed)
+fn todays_place() -> Place {
+  now = Clock.now()
+  :daily(locale.local_date(now) else time.date(now))
 }
 
-fn random_game() -> Game {
-  number = 1 + Random.below(99_999)
-  Game.open("Drifting island {number}", number, listed)
+// The island of a save from before the almanac, until the page has saved anything of its own.
+fn carried_over() -> Text? {
+  if @saved.found is not none { return none }
+  game = try @old_save.value.current
+  if game.replay(listed) is none { return none }
+  game.title
 }
 
-pub fn begin(is_todays: Bool) {
-  opening = if is_todays { todays_game() } else { random_game() }
-  seen = @playing
-  if @saved.change(it => it.begin(seen, opening, listed)) { clear() }
+fn first_opening() -> Game {
+  title = carried_over() else @progress.last else todays_place().title()
+  @progress.opening_of(title, listed) else todays_place().opening(listed)
+}
+
+pub fn go_to(title: Text) {
+  @opening = @progress.opening_of(title, listed) else return
+  @saved.change(it => it.visit(title))
+  clear()
+}
+
+pub fn go_to_todays() { go_to(todays_place().title()) }
+
+pub fn go_to_random() { go_to(Place.drifting(1 + Random.below(last_number)).title()) }
+
+pub fn start_again() {
+  (seen, fresh) = (@playing, @opening)
+  if @saved.change(it => it.start_again(seen, fresh, listed)) { clear() }
 }
 
 pub fn add_letter(letter: Letter) {

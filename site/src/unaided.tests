@@ -1,13 +1,8 @@
 // What a hint does to "Best unaided" and to the ending, in later games on the same island.
 import test_tabs { BrowserTab, css, open_tab, wait }
-import ./helpers { move_unheard, open_sample, play, shown }
+import ./helpers { choose, move_unheard, open_sample, play, shown }
 
 with test_tabs
-
-fn choose(tab: BrowserTab, island: Str) {
-  tab.click("New island")
-  tab.click(island)
-}
 
 // Returns the ending's heading, which the copied result has to end its second line with.
 fn play_to_flood(tab: BrowserTab) -> Text {
@@ -26,6 +21,7 @@ test "a hinted word isn't unaided when it's typed on a later try" {
   choose(tab, "A random island")
   tab.reload()
   choose(tab, "Today's island")
+  choose(tab, "Start again")
   play(tab, word)
   expect shown(tab, ".scores dd") == "1|1|0"
 }
@@ -34,7 +30,7 @@ test "weeks before an island's first hint still count, and so do those on the ne
   tab = open_tab("/")
   play(tab, "cabby reeds")
   tab.click("Hint")
-  choose(tab, "Today's island")
+  choose(tab, "Start again")
   play(tab, "cabby reeds fizzy")
   expect shown(tab, ".scores dd") == "3|3|2"
   wait(24h)
@@ -46,7 +42,7 @@ test "weeks before an island's first hint still count, and so do those on the ne
 test "an island that has had no hint is still unaided when it's started again" {
   tab = open_tab("/")
   play(tab, "cabby")
-  choose(tab, "Today's island")
+  choose(tab, "Start again")
   play(tab, "cabby reeds")
   expect shown(tab, ".scores dd") == "2|2|2"
   expect play_to_flood(tab).ends_with(" dry, with 0 hints")
@@ -56,10 +52,12 @@ test "a drifting island's hint is remembered too, and doesn't count against toda
   tab = open_tab("/")
   choose(tab, "A random island")
   title = shown(tab, "hgroup p")
+  play(tab, "cabby")
   tab.click("Hint")
+  choose(tab, "Start again")
   choose(tab, "Today's island")
   expect play_to_flood(tab).ends_with(" dry, with 0 hints")
-  expect (tab.stored(:local, "reeds") else "").contains("\"hinted_earlier\":[\"{title}\"]")
+  expect (tab.stored(:local, "almanac") else "").contains("\"hinted_earlier\":[\"{title}\"]")
 }
 
 test "another tab's hint counts, even before this tab has heard of it" {
@@ -67,7 +65,10 @@ test "another tab's hint counts, even before this tab has heard of it" {
   other_restarts = each(true, false)
   move_unheard(tab, other => {
     other.click("Hint")
-    if other_restarts { choose(other, "Today's island") }
+    if other_restarts {
+      other.press("enter")
+      choose(other, "Start again")
+    }
   })
 
   if not other_restarts { choose(tab, "Today's island") }
@@ -94,8 +95,8 @@ fn open_hinted_save(laid: Str) -> BrowserTab {
 }
 
 test "a hint in an older save counts against its island" {
-  tab = open_hinted_save(`["ETHER","TENSE","ABOUT"]`)
-  choose(tab, "Today's island")
+  tab = open_hinted_save(`["ETHER","TENSE","ABOUT","CABBY"]`)
+  choose(tab, "Start again")
   expect play_to_flood(tab).ends_with(" dry, with 0 hints, after hints on an earlier try")
   expect shown(tab, ".scores dd").ends_with("|0")
 }

@@ -131,6 +131,9 @@ pub fn Game.replay(self, listed: [Word]) -> Island? {
 // The week that the next word will be laid in, counting from 1.
 pub fn Game.week(self) -> Int { @laid.size - layer_count + 1 }
 
+// Whether the player has laid a word.
+pub fn Game.has_begun(self) -> Bool { @laid.size > layer_count }
+
 // Whether a hint has been asked for this week.
 pub fn Game.is_hinted(self) -> Bool { @hinted_weeks.has(@week()) }
 

@@ -1,17 +1,30 @@
 // All that the browser keeps, and the moves that change it.
 import json { Json }
 import ./game { Game, is_legal }
-import ./island { raft_of }
+import ./island { layer_count, raft_of }
+import ./place { Place }
 import ./words { Word }
+
+// An island's games. `earlier` has those that were left by starting again, oldest first.
+pub data Tries { earlier: List<Game> = [], latest: Game }
+pub Tries is Json
+
+pub fn Tries.count(self) -> Int { @earlier.size + 1 }
+
+pub fn Tries.all(self) -> List<Game> { @earlier + [@latest] }
 
 // Other files can't write these fields, so a score changes only by the functions here.
 pub type Progress {
-  current: Game? = none,
+  // An island is known by its title.
+  pub readonly islands: Map<Text, Tries> = Map(),
+  // The island of the newest move or choice.
+  pub readonly last: Text? = none,
   pub readonly best: Int = 0,
   pub readonly best_unaided: Int = 0,
-  // The titles of the islands that had a hint in a game before `current`.
+  // The titles of the islands that had a hint in a game before their latest.
   pub readonly hinted_earlier: List<Text> = [],
 }
+  claim every title, tries in @islands { tries.latest.title == title }
   // No move forgets that an island has had a hint.
   claim every pub method {
     every title: Text {
@@ -20,56 +33,154 @@ pub type Progress {
   }
   // No move on such an island changes "Best unaided".
   claim every pub method {
-    @best_unaided == old @best_unaided or (@current is some(game) and not @has_had_hint(game.title))
+    @best_unaided == old @best_unaided or (@last is some(title) and not @has_had_hint(title))
+  }
+  // No move changes anything of an island but the one that it leaves the player on.
+  claim every pub method {
+    every title: Text { @last == title or @has_same_island(old self, title) }
   }
 
-pub Progress is Json
+// The old save's `current` is read by OldSave.
+pub Progress is Json { removed = ["current"] }
 
-pub fn Progress.new() -> Progress { Progress {} }
+// All that was kept before there was an almanac.
+pub data OldSave {
+  current: Game? = none,
+  best: Int = 0,
+  best_unaided: Int = 0,
+  hinted_earlier: List<Text> = [],
+}
+
+pub OldSave is Json
+
+// The old save's game becomes its island's first try.
+pub fn Progress.new(save: OldSave = OldSave {}) -> Progress {
+  claim result.best == save.best and result.best_unaided == save.best_unaided
+  claim result.hinted_earlier == save.hinted_earlier
+  claim every title: Text {
+    result.islands.get(title)
+      == if save.current is some(game) and game.title == title {
+        some(Tries { latest: game })
+      } else {
+        none
+      }
+  }
+
+  var islands = Map<Text, Tries>()
+  if save.current is some(game) { islands[game.title] = Tries { latest: game } }
+  Progress {
+    islands,
+    best: save.best,
+    best_unaided: save.best_unaided,
+    hinted_earlier: save.hinted_earlier,
+  }
+}
 
 // Whether a hint has been asked for on the island with this title.
 spec fn Progress.has_had_hint(self, title: Str) -> Bool {
   @hinted_earlier.has(title)
-    or (@current is some(game) and game.title == title and not game.hinted_weeks.is_empty())
+    or (@islands.get(title) is some(tries) and not tries.latest.hinted_weeks.is_empty())
 }
 
-// The islands with hints on an earlier try are now just those that had had any hint in `was`.
-spec fn Progress.starts_after(self, was: Progress) -> Bool {
-  every title: Text { @hinted_earlier.has(title) == was.has_had_hint(title) }
+spec fn Progress.has_same_island(self, was: Progress, title: Str) -> Bool {
+  @islands.get(title) == was.islands.get(title)
+    and @hinted_earlier.has(title) == was.hinted_earlier.has(title)
 }
 
-// A move in `game` goes on with the same try, unless that game stood in for the saved one.
+// The island is marked as having had hints on an earlier try just if it had had any in `was`.
+spec fn Progress.starts_after(self, was: Progress, title: Str) -> Bool {
+  @hinted_earlier.has(title) == was.has_had_hint(title)
+}
+
+// A move in `game` goes on with the same try. If that stood in for the saved one, it begins now.
 spec fn Progress.goes_on_from(self, was: Progress, game: Game) -> Bool {
-  if was.current == game { @hinted_earlier == was.hinted_earlier } else { @starts_after(was) }
+  @earlier_tries(game.title) == was.earlier_tries(game.title)
+    and if was.islands.get(game.title)?.latest == game {
+      @hinted_earlier == was.hinted_earlier
+    } else {
+      @starts_after(was, game.title)
+    }
 }
 
-// A game's hints outlast it, whether the player leaves it or it's set aside as illegal.
-fn Progress.leave_game(edit self) {
-  left = @current.take() else return
-  if not left.hinted_weeks.is_empty() and not @hinted_earlier.has(left.title) {
-    @hinted_earlier.push(left.title)
+spec fn Progress.earlier_tries(self, title: Str) -> [Game] {
+  if @islands.get(title) is some(tries) { tries.earlier } else { [] }
+}
+
+// A game's hints outlast it, whether the player starts again or it's set aside as illegal.
+fn remember_hints(edit hinted_earlier: List<Text>, left: Game) {
+  if not left.hinted_weeks.is_empty() and not hinted_earlier.has(left.title) {
+    hinted_earlier.push(left.title)
   }
 }
 
-// The game to play: the saved one whenever that's legal.
+// Saves `next` as its island's latest try. If the game that it came `from` isn't the saved one, it
+// stood in for that, which is now set aside.
+fn Progress.keep(edit self, from: Game, take next: Game) {
+  edit tries = @islands.get_or_insert(next.title, Tries { latest: from })
+  if tries.latest != from { remember_hints(edit @hinted_earlier, tries.latest) }
+  tries.latest = next
+}
+
+// The game to play on the island of `fallback`: its latest try, whenever that's legal.
 pub fn Progress.resumed(self, fallback: Game, listed: [Word]) -> Game {
   claim result
-    == if @current is some(kept) and is_legal(kept.laid, listed) { kept } else { fallback }
+    == if @islands.get(fallback.title) is some(tries) and is_legal(tries.latest.laid, listed) {
+      tries.latest
+    } else {
+      fallback
+    }
 
-  if @current is some(kept) and kept.replay(listed) is not none { return kept }
+  if @islands.get(fallback.title) is some(tries) and tries.latest.replay(listed) is not none {
+    return tries.latest
+  }
+
   fallback
 }
 
+// How the island with this title opens. If the title is no place's, only its games can say.
+pub fn Progress.opening_of(self, title: Str, listed: [Word]) -> Game? {
+  claim if result is some(opening) {
+    opening.title == title and opening.laid.size == 3 and opening.hinted_weeks.is_empty()
+  }
+
+  if Place.titled(title) is some(place) { return place.opening(listed) }
+  games = (try @islands.get(title)).all()
+  legal = try games.first_where(game => game.replay(listed) is not none)
+  Game { title, laid: legal.laid[..layer_count] }
+}
+
+pub fn Progress.visit(edit self, title: Str) {
+  claim identical(self, Progress { ..old self, last: title })
+
+  @last = title
+}
+
 // `seen` is the game on the player's screen, and is the only one that they've chosen to leave.
-pub fn Progress.begin(edit self, seen: Game, opening: Game, listed: [Word]) -> Bool {
-  claim result == ((old self).resumed(seen, listed).laid == seen.laid)
-  claim if result { @current == opening } else { identical(self, old self) }
-  claim if result { @starts_after(old self) }
+pub fn Progress.start_again(edit self, seen: Game, opening: Game, listed: [Word]) -> Bool {
+  require opening.title == seen.title
+  spec before = (old self).resumed(seen, listed)
+  claim result == (before.laid == seen.laid and seen.laid.size > 3)
+  claim if not result { identical(self, old self) }
+  claim if result {
+    @islands.get(seen.title) is some(after)
+      and after.latest == opening
+      and after.earlier == (old self).earlier_tries(seen.title) + [before]
+      and @last == seen.title
+  }
+
+  claim if result {
+    @hinted_earlier.has(seen.title)
+      == ((old self).has_had_hint(seen.title) or not before.hinted_weeks.is_empty())
+  }
+
   claim @best == old @best and @best_unaided == old @best_unaided
 
-  if @resumed(seen, listed).laid != seen.laid { return false }
-  @leave_game()
-  @current = opening
+  left = @resumed(seen, listed)
+  if left.laid != seen.laid or not left.has_begun() { return false }
+  @keep(left, opening)
+  remember_hints(edit @hinted_earlier, left)
+  @islands[seen.title].earlier.push(left)
+  @last = seen.title
   true
 }
 
@@ -79,19 +190,19 @@ spec fn score_of(laid: [Word]) -> Int {
   laid.size - 3 - (if raft_of(laid).is_dry() { 0 } else { 1 })
 }
 
-// If another tab has laid a word since the game was `seen`, or left the island, the forecast that
-// the player went by no longer holds, and the word isn't laid.
+// If another tab has laid a word since the game was `seen`, or started again, the forecast that the
+// player went by no longer holds, and the word isn't laid.
 pub fn Progress.lay(edit self, seen: Game, word: Word, listed: [Word]) -> Bool {
   spec before = (old self).resumed(seen, listed)
   spec laid = before.laid + [word]
   claim result == (before.laid == seen.laid and is_legal(laid, listed))
   claim if not result { identical(self, old self) }
   claim if result {
-    @current is some(after)
-      and after.laid == laid
-      and after.title == before.title
-      and after.hinted_weeks == before.hinted_weeks
+    @islands.get(seen.title) is some(after)
+      and after.latest.laid == laid
+      and after.latest.hinted_weeks == before.hinted_weeks
       and @goes_on_from(old self, before)
+      and @last == seen.title
   }
 
   claim if result { @best == max(old @best, score_of(laid)) }
@@ -101,41 +212,42 @@ pub fn Progress.lay(edit self, seen: Game, word: Word, listed: [Word]) -> Bool {
   // However long ago a hint was given, no week after it counts as unaided.
   claim if is_aided { @best_unaided == old @best_unaided }
 
-  var next = @resumed(seen, listed)
-  if next.laid != seen.laid { return false }
-  is_fallback = @current != next
-  next.laid.push(word)
+  from = @resumed(seen, listed)
+  if from.laid != seen.laid { return false }
+  next = Game { ..from, laid: from.laid + [word] }
   score = next.replay(listed)?.dry_weeks else return false
-  if is_fallback { @leave_game() }
+  @keep(from, next)
+  @last = seen.title
   @best = max(@best, score)
-  if next.hinted_weeks.is_empty() and not @hinted_earlier.has(next.title) {
+  if from.hinted_weeks.is_empty() and not @hinted_earlier.has(seen.title) {
     @best_unaided = max(@best_unaided, score)
   }
 
-  @current = next
   true
 }
 
 // Asking again in the same week isn't counted twice. As with a word, nothing happens if the island
-// is no longer the one that was `seen`.
+// is no longer as it was `seen`, or has flooded.
 pub fn Progress.note_hint(edit self, seen: Game, listed: [Word]) {
   spec before = (old self).resumed(seen, listed)
-  spec is_new = before.laid == seen.laid and not before.hinted_weeks.has(before.week())
-  claim if not is_new { identical(self, old self) }
+  spec is_asked =
+    before.laid == seen.laid and is_legal(seen.laid, listed) and raft_of(seen.laid).is_dry()
+  spec is_new = is_asked and not before.hinted_weeks.has(before.week())
+  claim if is_asked { @last == seen.title } else { identical(self, old self) }
+  claim if not is_new { identical(self, Progress { ..old self, last: @last }) }
   claim if is_new {
-    @current is some(after)
-      and after.laid == before.laid
-      and after.title == before.title
-      and after.hinted_weeks == before.hinted_weeks + [before.week()]
+    @islands.get(seen.title) is some(after)
+      and after.latest.laid == before.laid
+      and after.latest.hinted_weeks == before.hinted_weeks + [before.week()]
       and @has_had_hint(before.title)
       and @goes_on_from(old self, before)
   }
 
   claim @best == old @best and @best_unaided == old @best_unaided
 
-  var next = @resumed(seen, listed)
-  if next.laid != seen.laid or next.is_hinted() { return }
-  if @current != next { @leave_game() }
-  next.hinted_weeks.push(next.week())
-  @current = next
+  from = @resumed(seen, listed)
+  if from.laid != seen.laid or from.replay(listed)?.raft.is_dry() != true { return }
+  @last = seen.title
+  if from.is_hinted() { return }
+  @keep(from, Game { ..from, hinted_weeks: from.hinted_weeks + [from.week()] })
 }

@@ -2,7 +2,9 @@ import ./words { listed }
 
 const sample = Game { title: "Sample", laid: ["ETHER", "TENSE", "ABOUT"] }
 
-fn Progress.playing(self) -> Game { @resumed(sample, listed) }
+fn Progress.playing(self) -> Game {
+  @resumed(Game { ..sample, title: @last else "Sample" }, listed)
+}
 
 fn Progress.play(edit self, line: Str) {
   for word in line.words() { expect @lay(@playing(), Word(word), listed) }
@@ -15,32 +17,51 @@ test "weeks after a hint don't count as unaided, and a new game keeps the record
   progress.play("REEDS")
   expect (progress.best, progress.best_unaided) == (2, 1)
   progress.play("FIZZY DIZZY")
-  expect progress.begin(progress.playing(), Game.open("Next", 1, listed), listed)
+  expect progress.start_again(progress.playing(), sample, listed)
   expect (progress.best, progress.best_unaided) == (4, 1)
 }
 
 test "a hint counts against the next game only if that has the same title" {
   var progress = Progress()
   progress.note_hint(sample, listed)
-  expect progress.begin(sample, sample, listed)
+  progress.play("CABBY")
+  expect progress.start_again(progress.playing(), sample, listed)
   progress.play("CABBY REEDS")
   expect (progress.best, progress.best_unaided) == (2, 0)
-  expect progress.begin(progress.playing(), Game { ..sample, title: "Another" }, listed)
+  progress.visit("Another")
   progress.play("CABBY REEDS")
   expect (progress.best, progress.best_unaided) == (2, 2)
 }
 
+test "a flooded game takes no hint" {
+  var progress = Progress()
+  progress.play("FIZZY DIZZY FUZZY JAZZY TIZZY PIZZA")
+  flooded = copy progress
+  progress.note_hint(progress.playing(), listed)
+  expect progress == flooded
+}
+
 test "what players have saved is read back whole" {
-  text = `{"current":{"title":"Sample","laid":["ETHER","TENSE","ABOUT","CABBY"],"hinted_weeks":[2]},"best":7,"best_unaided":3,"hinted_earlier":["Drifting island 7"]}`
+  text = `{"islands":{"Sample":{"earlier":[{"title":"Sample","laid":["ETHER","TENSE","ABOUT","FIZZY"],"hinted_weeks":[]}],"latest":{"title":"Sample","laid":["ETHER","TENSE","ABOUT","CABBY"],"hinted_weeks":[2]}}},"last":"Sample","best":7,"best_unaided":3,"hinted_earlier":["Drifting island 7"]}`
   progress = json.decode<Progress>(text)
   expect progress.hinted_earlier == ["Drifting island 7"]
   expect (progress.best, progress.best_unaided) == (7, 3)
+  expect progress.islands["Sample"].count() == 2
   expect progress.playing().week() == 2 and progress.playing().is_hinted()
   expect json.encode(progress) == text
+}
+
+test "a save from before the almanac is read back whole" {
+  text = `{"current":{"title":"Sample","laid":["ETHER","TENSE","ABOUT","CABBY"],"hinted_weeks":[2]},"best":7,"best_unaided":3,"hinted_earlier":["Drifting island 7"]}`
+  progress = Progress(json.decode<OldSave>(text))
+  expect progress.hinted_earlier == ["Drifting island 7"]
+  expect (progress.best, progress.best_unaided) == (7, 3)
+  expect progress.playing().week() == 2 and progress.playing().is_hinted()
+  expect json.encode(json.decode<OldSave>(text)) == text
 }
 
 test "a save from before islands were remembered keeps its game and its scores" {
   text = `{"current":{"title":"Sample","laid":["ETHER","TENSE","ABOUT","CABBY"],"hinted_weeks":[2]},"best":7,"best_unaided":3}`
   game = Game { ..sample, laid: sample.laid + ["CABBY"], hinted_weeks: [2] }
-  expect json.decode<Progress>(text) == Progress { current: game, best: 7, best_unaided: 3 }
+  expect json.decode<OldSave>(text) == OldSave { current: game, best: 7, best_unaided: 3 }
 }
