@@ -14,9 +14,9 @@ import ./session
 claim before Game.daily(_, given) { given == listed }
 claim before Game.open(_, _, given) { given == listed }
 claim before Progress.opening_of(_, _, given) { given == listed }
-claim before Progress.start_again(_, _, _, given) { given == listed }
-claim before Progress.lay(_, _, _, given) { given == listed }
-claim before Progress.note_hint(_, _, given) { given == listed }
+claim before Progress.start_again(_, _, _, _, given) { given == listed }
+claim before Progress.lay(_, _, _, _, given) { given == listed }
+claim before Progress.note_hint(_, _, _, given) { given == listed }
 claim before Keys.new(_, _, given) { given == listed }
 claim before hint.find(_, given) { given == listed }
 claim before hint.word_count(_, _, given) { given == listed }

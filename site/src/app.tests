@@ -248,19 +248,15 @@ test "today's island goes by the player's own date, whoever they are" {
   expect shows_island_of(behind, "2027-02-28")
 }
 
-test "the next day keeps a game that has begun, and offers a new island" {
+test "the next day loads its own island, and offers it on a page that was left open" {
   tab = open_tab("/")
   play(tab, "fizzy")
-  begun = layers_of(tab)
   stale = open_tab("/", browser: "left open overnight")
   wait(24h)
   tab.reload()
-  expect shown(tab, "hgroup p") == "Island of 2027-03-01" and layers_of(tab) == begun
-  for each_tab in [tab, stale] {
-    each_tab.click("New island")
-    each_tab.click("Today's island")
-    expect shows_island_of(each_tab, "2027-03-02")
-  }
+  expect shows_island_of(tab, "2027-03-02") and shows_island_of(stale, "2027-03-01")
+  choose(stale, "Today's island")
+  expect shows_island_of(stale, "2027-03-02")
 }
 
 test "each random island is new, and is the one that its number opens" {

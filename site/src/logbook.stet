@@ -41,6 +41,9 @@ pub view Ending() {
     <div class="actions">
       <button on.click={copy_result()}>"Copy result"</button>
       <button on.click={session.start_again()}>"Start again"</button>
+      if not session.is_on_todays {
+        <button on.click={session.go_to_todays()}>"Today's island"</button>
+      }
       <button class="primary" on.click={session.go_to_random()}>"Build another island"</button>
     </div>
   </section>

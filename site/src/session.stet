@@ -1,7 +1,7 @@
 // The island that this tab is on, its game, and the word that's being typed.
 import locale
 import storage
-import time
+import time { Date }
 import ./rules/floor { columns }
 import ./rules/game { Game }
 import ./rules/hint { Hint }
@@ -17,6 +17,9 @@ live old_save = storage.slot("reeds", OldSave {})
 live saved = storage.slot("almanac", Progress(@old_save.value))
 pub live progress = @saved.value
 
+// This is for what the page shows. A move reads the clock itself, since a timer may be late.
+pub var today = date_now()
+
 // Each tab has its own island, and this is how that opens.
 var opening: Game = first_opening()
 pub var draft: List<Letter> = []
@@ -27,6 +30,7 @@ pub var was_too_short = false
 pub live playing: Game = @progress.resumed(@opening, listed)
 live try_number = @progress.islands.get(@opening.title)?.count() else 1
 pub live heading: Text = @opening.title + (if @try_number > 1 { ", try {@try_number}" } else { "" })
+pub live is_on_todays = @opening.title == Place.daily(@today).title()
 pub live home = @playing.replay(listed) else panic("only a legal game is resumed")
 pub live typed: Text = @draft.map(letter => "{Char(letter)}").join("")
 live finished: Word? = Word.of(@typed)
@@ -49,9 +53,17 @@ pub live advice: Hint? = if @is_hinted { hint.find(@home, listed) } else { none 
 pub live keys = Keys(@home, @typed, listed)
 pub live word_counts: List<Int> = columns.map(column => hint.word_count(@home, column, listed))
 
-fn todays_place() -> Place {
+fn date_now() -> Date {
   now = Clock.now()
-  :daily(locale.local_date(now) else time.date(now))
+  locale.local_date(now) else time.date(now)
+}
+
+// Midnight falls on a whole minute in every zone. One long sleep would miss a change of the clock.
+task follow_the_date {
+  loop {
+    await sleep(1m - Duration.from_ms(Clock.now().ms().floor_mod(60_000)))
+    @today = date_now()
+  }
 }
 
 // The island of a save from before the almanac, until the page has saved anything of its own.
@@ -62,24 +74,30 @@ fn carried_over() -> Text? {
   game.title
 }
 
+// Opening on an old save's game counts as choosing it, so that tomorrow is a new day.
+task carry_over {
+  if carried_over() is some(title) { go_to(title) }
+}
+
 fn first_opening() -> Game {
-  title = carried_over() else @progress.last else todays_place().title()
-  @progress.opening_of(title, listed) else todays_place().opening(listed)
+  title = carried_over() else @progress.first_title(@today)
+  @progress.opening_of(title, listed) else Game.daily(@today, listed)
 }
 
 pub fn go_to(title: Text) {
   @opening = @progress.opening_of(title, listed) else return
-  @saved.change(it => it.visit(title))
+  day = date_now()
+  @saved.change(it => it.visit(title, day))
   clear()
 }
 
-pub fn go_to_todays() { go_to(todays_place().title()) }
+pub fn go_to_todays() { go_to(Place.daily(date_now()).title()) }
 
 pub fn go_to_random() { go_to(Place.drifting(1 + Random.below(last_number)).title()) }
 
 pub fn start_again() {
-  (seen, fresh) = (@playing, @opening)
-  if @saved.change(it => it.start_again(seen, fresh, listed)) { clear() }
+  (seen, fresh, day) = (@playing, @opening, date_now())
+  if @saved.change(it => it.start_again(seen, fresh, day, listed)) { clear() }
 }
 
 pub fn add_letter(letter: Letter) {
@@ -101,13 +119,13 @@ pub fn lay() {
   @was_too_short = @finished is none
   if @refusal is not none { return }
   word = @finished else return
-  seen = @playing
-  if @saved.change(it => it.lay(seen, word, listed)) { clear() }
+  (seen, day) = (@playing, date_now())
+  if @saved.change(it => it.lay(seen, word, day, listed)) { clear() }
 }
 
 pub fn ask_for_hint() {
-  seen = @playing
-  @saved.change(it => it.note_hint(seen, listed))
+  (seen, day) = (@playing, date_now())
+  @saved.change(it => it.note_hint(seen, day, listed))
   clear()
   if @advice is some(found) { @draft = found.word.bytes.map(byte => Letter(byte)) }
 }

@@ -1,5 +1,6 @@
 // All that the browser keeps, and the moves that change it.
 import json { Json }
+import time { Date }
 import ./game { Game, is_legal }
 import ./island { layer_count, raft_of }
 import ./place { Place }
@@ -17,8 +18,9 @@ pub fn Tries.all(self) -> List<Game> { @earlier + [@latest] }
 pub type Progress {
   // An island is known by its title.
   pub readonly islands: Map<Text, Tries> = Map(),
-  // The island of the newest move or choice.
-  pub readonly last: Text? = none,
+  // The island of the newest move or choice, and the player's date then.
+  last: Text? = none,
+  last_day: Date? = none,
   pub readonly best: Int = 0,
   pub readonly best_unaided: Int = 0,
   // The titles of the islands that had a hint in a game before their latest.
@@ -149,14 +151,34 @@ pub fn Progress.opening_of(self, title: Str, listed: [Word]) -> Game? {
   Game { title, laid: legal.laid[..layer_count] }
 }
 
-pub fn Progress.visit(edit self, title: Str) {
-  claim identical(self, Progress { ..old self, last: title })
+// The island that the page loads on.
+pub fn Progress.first_title(self, today: Date) -> Text {
+  claim result
+    == if @last_day == today and @last is some(title) { title } else { "Island of {today}" }
+
+  if @last_day == today and @last is some(title) { return title }
+  Place.daily(today).title()
+}
+
+spec fn Progress.was_last_on(self, title: Str, day: Date) -> Bool {
+  @last == title and @last_day == day
+}
+
+pub fn Progress.visit(edit self, title: Str, today: Date) {
+  claim identical(self, Progress { ..old self, last: title, last_day: today })
 
   @last = title
+  @last_day = today
 }
 
 // `seen` is the game on the player's screen, and is the only one that they've chosen to leave.
-pub fn Progress.start_again(edit self, seen: Game, opening: Game, listed: [Word]) -> Bool {
+pub fn Progress.start_again(
+  edit self,
+  seen: Game,
+  opening: Game,
+  today: Date,
+  listed: [Word],
+) -> Bool {
   require opening.title == seen.title
   spec before = (old self).resumed(seen, listed)
   claim result == (before.laid == seen.laid and seen.laid.size > 3)
@@ -165,7 +187,7 @@ pub fn Progress.start_again(edit self, seen: Game, opening: Game, listed: [Word]
     @islands.get(seen.title) is some(after)
       and after.latest == opening
       and after.earlier == (old self).earlier_tries(seen.title) + [before]
-      and @last == seen.title
+      and @was_last_on(seen.title, today)
   }
 
   claim if result {
@@ -180,7 +202,7 @@ pub fn Progress.start_again(edit self, seen: Game, opening: Game, listed: [Word]
   @keep(left, opening)
   remember_hints(edit @hinted_earlier, left)
   @islands[seen.title].earlier.push(left)
-  @last = seen.title
+  @visit(seen.title, today)
   true
 }
 
@@ -192,7 +214,7 @@ spec fn score_of(laid: [Word]) -> Int {
 
 // If another tab has laid a word since the game was `seen`, or started again, the forecast that the
 // player went by no longer holds, and the word isn't laid.
-pub fn Progress.lay(edit self, seen: Game, word: Word, listed: [Word]) -> Bool {
+pub fn Progress.lay(edit self, seen: Game, word: Word, today: Date, listed: [Word]) -> Bool {
   spec before = (old self).resumed(seen, listed)
   spec laid = before.laid + [word]
   claim result == (before.laid == seen.laid and is_legal(laid, listed))
@@ -202,7 +224,7 @@ pub fn Progress.lay(edit self, seen: Game, word: Word, listed: [Word]) -> Bool {
       and after.latest.laid == laid
       and after.latest.hinted_weeks == before.hinted_weeks
       and @goes_on_from(old self, before)
-      and @last == seen.title
+      and @was_last_on(seen.title, today)
   }
 
   claim if result { @best == max(old @best, score_of(laid)) }
@@ -217,7 +239,7 @@ pub fn Progress.lay(edit self, seen: Game, word: Word, listed: [Word]) -> Bool {
   next = Game { ..from, laid: from.laid + [word] }
   score = next.replay(listed)?.dry_weeks else return false
   @keep(from, next)
-  @last = seen.title
+  @visit(seen.title, today)
   @best = max(@best, score)
   if from.hinted_weeks.is_empty() and not @hinted_earlier.has(seen.title) {
     @best_unaided = max(@best_unaided, score)
@@ -228,13 +250,16 @@ pub fn Progress.lay(edit self, seen: Game, word: Word, listed: [Word]) -> Bool {
 
 // Asking again in the same week isn't counted twice. As with a word, nothing happens if the island
 // is no longer as it was `seen`, or has flooded.
-pub fn Progress.note_hint(edit self, seen: Game, listed: [Word]) {
+pub fn Progress.note_hint(edit self, seen: Game, today: Date, listed: [Word]) {
   spec before = (old self).resumed(seen, listed)
   spec is_asked =
     before.laid == seen.laid and is_legal(seen.laid, listed) and raft_of(seen.laid).is_dry()
   spec is_new = is_asked and not before.hinted_weeks.has(before.week())
-  claim if is_asked { @last == seen.title } else { identical(self, old self) }
-  claim if not is_new { identical(self, Progress { ..old self, last: @last }) }
+  claim if is_asked { @was_last_on(seen.title, today) } else { identical(self, old self) }
+  claim if not is_new {
+    identical(self, Progress { ..old self, last: @last, last_day: @last_day })
+  }
+
   claim if is_new {
     @islands.get(seen.title) is some(after)
       and after.latest.laid == before.laid
@@ -247,7 +272,7 @@ pub fn Progress.note_hint(edit self, seen: Game, listed: [Word]) {
 
   from = @resumed(seen, listed)
   if from.laid != seen.laid or from.replay(listed)?.raft.is_dry() != true { return }
-  @last = seen.title
+  @visit(seen.title, today)
   if from.is_hinted() { return }
   @keep(from, Game { ..from, hinted_weeks: from.hinted_weeks + [from.week()] })
 }

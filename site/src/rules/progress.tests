@@ -1,5 +1,6 @@
 import ./words { listed }
 
+const today = Date { year: 2027, month: 3, day: 1 }
 const sample = Game { title: "Sample", laid: ["ETHER", "TENSE", "ABOUT"] }
 
 fn Progress.playing(self) -> Game {
@@ -7,28 +8,28 @@ fn Progress.playing(self) -> Game {
 }
 
 fn Progress.play(edit self, line: Str) {
-  for word in line.words() { expect @lay(@playing(), Word(word), listed) }
+  for word in line.words() { expect @lay(@playing(), Word(word), today, listed) }
 }
 
 test "weeks after a hint don't count as unaided, and a new game keeps the records" {
   var progress = Progress()
   progress.play("CABBY")
-  progress.note_hint(progress.playing(), listed)
+  progress.note_hint(progress.playing(), today, listed)
   progress.play("REEDS")
   expect (progress.best, progress.best_unaided) == (2, 1)
   progress.play("FIZZY DIZZY")
-  expect progress.start_again(progress.playing(), sample, listed)
+  expect progress.start_again(progress.playing(), sample, today, listed)
   expect (progress.best, progress.best_unaided) == (4, 1)
 }
 
 test "a hint counts against the next game only if that has the same title" {
   var progress = Progress()
-  progress.note_hint(sample, listed)
+  progress.note_hint(sample, today, listed)
   progress.play("CABBY")
-  expect progress.start_again(progress.playing(), sample, listed)
+  expect progress.start_again(progress.playing(), sample, today, listed)
   progress.play("CABBY REEDS")
   expect (progress.best, progress.best_unaided) == (2, 0)
-  progress.visit("Another")
+  progress.visit("Another", today)
   progress.play("CABBY REEDS")
   expect (progress.best, progress.best_unaided) == (2, 2)
 }
@@ -37,12 +38,12 @@ test "a flooded game takes no hint" {
   var progress = Progress()
   progress.play("FIZZY DIZZY FUZZY JAZZY TIZZY PIZZA")
   flooded = copy progress
-  progress.note_hint(progress.playing(), listed)
+  progress.note_hint(progress.playing(), today, listed)
   expect progress == flooded
 }
 
 test "what players have saved is read back whole" {
-  text = `{"islands":{"Sample":{"earlier":[{"title":"Sample","laid":["ETHER","TENSE","ABOUT","FIZZY"],"hinted_weeks":[]}],"latest":{"title":"Sample","laid":["ETHER","TENSE","ABOUT","CABBY"],"hinted_weeks":[2]}}},"last":"Sample","best":7,"best_unaided":3,"hinted_earlier":["Drifting island 7"]}`
+  text = `{"islands":{"Sample":{"earlier":[{"title":"Sample","laid":["ETHER","TENSE","ABOUT","FIZZY"],"hinted_weeks":[]}],"latest":{"title":"Sample","laid":["ETHER","TENSE","ABOUT","CABBY"],"hinted_weeks":[2]}}},"last":"Sample","last_day":"2027-03-01","best":7,"best_unaided":3,"hinted_earlier":["Drifting island 7"]}`
   progress = json.decode<Progress>(text)
   expect progress.hinted_earlier == ["Drifting island 7"]
   expect (progress.best, progress.best_unaided) == (7, 3)

@@ -1,0 +1,67 @@
+// Which island the page loads on, and what midnight does. The clock starts on 2027-03-01 at 09:00.
+import test_tabs { css, open_tab, wait }
+import ./helpers { choose, layers_of, open_old_save, play, poor_line, shown, spell }
+
+with test_tabs
+
+test "the page loads on the last island just if something was done today" {
+  tab = open_tab("/")
+  choose(tab, "A random island")
+  title = shown(tab, "hgroup p")
+  play(tab, "cabby")
+  tab.click("Hint")
+  tab.click("Clear")
+  wait(15h)
+  deed = each("nothing", "typing", "a used word", "a word", "the same hint", "starting again")
+  match deed {
+    "typing" => spell(tab, "reeds")
+    "a used word" => play(tab, "cabby")
+    "a word" => play(tab, "reeds")
+    "the same hint" => tab.click("Hint")
+    "starting again" => choose(tab, "Start again")
+    else => {}
+  }
+
+  tab.reload()
+  expect shown(tab, "hgroup p") == match deed {
+    "a word" | "the same hint" => title
+    "starting again" => "{title}, try 2"
+    else => "Island of 2027-03-02"
+  }
+}
+
+test "an island that was only chosen is loaded until midnight, and not after" {
+  tab = open_tab("/")
+  choose(tab, "A random island")
+  title = shown(tab, "hgroup p")
+  wait(14h + 59m)
+  tab.reload()
+  expect shown(tab, "hgroup p") == title
+  wait(1m)
+  expect shown(tab, "hgroup p") == title
+  tab.reload()
+  expect shown(tab, "hgroup p") == "Island of 2027-03-02"
+}
+
+test "an ending offers today's island from midnight on" {
+  tab = open_tab("/")
+  play(tab, poor_line)
+  wait(14h + 59m)
+  expect shown(tab, ".ending button") == "Copy result|Start again|Build another island"
+  wait(1m)
+  expect shown(tab, ".ending button")
+    == "Copy result|Start again|Today's island|Build another island"
+  tab.click("Today's island")
+  expect layers_of(tab) == "GROOM LARCH LEPER" and tab.count(css(".ending")) == 0
+}
+
+test "an old save opens on its game, however old, and the next day is a new one" {
+  game = `{"title":"Drifting island 42","laid":["HEXES","BLIND","EASEL","MOCHA"]}`
+  tab = open_old_save(`{"current":` + game + "}")
+  expect layers_of(tab) == "BLIND EASEL MOCHA"
+  tab.reload()
+  expect layers_of(tab) == "BLIND EASEL MOCHA"
+  wait(24h)
+  tab.reload()
+  expect shown(tab, "hgroup p") == "Island of 2027-03-02"
+}
