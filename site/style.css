@@ -81,7 +81,7 @@ body { margin: 0; background: var(--lake); color: var(--foam) }
 @keyframes rot { from { opacity: 1 } to { transform: translateY(70px) rotate(12deg) } }
 
 @media (prefers-reduced-motion: reduce) {
-  .scene * { animation: none !important; transition: none !important }
+  .scene *, .falling-feather svg { animation: none !important; transition: none !important }
 }
 
 /* The masthead */
@@ -102,13 +102,39 @@ body { margin: 0; background: var(--lake); color: var(--foam) }
 .scores dd { font: 700 1.6rem/1.1 var(--font-heading) }
 #board, main { outline: none }
 
+/* The feather's note shares the title's line, so that the masthead is no taller for it. */
+.masthead hgroup { display: grid; grid-template-columns: auto 1fr; align-items: center; gap: 0 .6rem }
+.masthead h1 { grid-column: 1 / -1 }
+.feather-note { display: flex; align-items: center; gap: .2rem; color: #7a2e12; font-size: .8rem; white-space: nowrap }
+.feather-note.earned { font-weight: 700 }
+#board { position: relative }
+.falling-feather {
+  position: absolute;
+  inset: 0;
+  display: grid;
+  place-items: center;
+  overflow: hidden;
+  color: #d9480f;
+  pointer-events: none;
+}
+.falling-feather svg { width: 6rem; height: 6rem; fill: #fff3d6; opacity: 0; animation: fall 4s ease-in-out }
+
+@keyframes fall {
+  from { opacity: 0; transform: translate(-60px, -150px) rotate(30deg) }
+  25% { opacity: 1; transform: translate(50px, -80px) rotate(-15deg) }
+  50% { transform: translate(-40px, -20px) rotate(35deg) }
+  75% { opacity: 1; transform: translate(30px, 30px) rotate(0deg) }
+  to { opacity: 0; transform: translate(0, 70px) rotate(25deg) }
+}
+
 /* The keyboard. Its background begins with the color of the water above it. */
 .below { padding: 0 .5rem 2rem; background: linear-gradient(#12445a, var(--lake) 12rem) }
 .below > section { max-width: 36rem; margin: 0 auto; text-align: center }
 .messages { display: grid; align-content: center; min-height: 3.2rem }
 .messages p { margin: 0; font-size: 1rem }
 .trouble { color: var(--coral) }
-.advice { color: var(--reed) }
+.advice, .cheer { color: var(--reed) }
+.cheer { font-weight: 700 }
 .keys, .actions { display: flex; justify-content: center; gap: 5px; margin-top: 5px }
 .actions { flex-wrap: wrap; gap: .5rem; margin-top: .8rem }
 .actions button { min-height: 2.7rem; padding-inline: 1.1rem }

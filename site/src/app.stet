@@ -1,5 +1,6 @@
 import widgets/toasts
 import ./controls { Controls }
+import ./feather { FallingFeather, FeatherNote }
 import ./logbook { Ending, Logbook }
 import ./menu { Menu }
 import ./rules/game { Game }
@@ -13,6 +14,7 @@ import ./session
 // The rules are proved for any list of words, and these get the whole built-in one.
 claim before Game.daily(_, given) { given == listed }
 claim before Game.open(_, _, given) { given == listed }
+claim before Progress.has_feather(_, _, given) { given == listed }
 claim before Progress.opening_of(_, _, given) { given == listed }
 claim before Progress.start_again(_, _, _, _, given) { given == listed }
 claim before Progress.lay(_, _, _, _, given) { given == listed }
@@ -47,7 +49,7 @@ fn keep_enter(event: KeyEvent) {
 view Page() {
   <main id="page" class="dark" tabindex="-1" on.keydown={press(event)}>
     <header class="masthead" on.keydown={keep_enter(event)}>
-      <hgroup><h1>"A Fresh Floor of Reeds"</h1><p>{session.heading}</p></hgroup>
+      <hgroup><h1>"A Fresh Floor of Reeds"</h1><p>{session.heading}</p><FeatherNote/></hgroup>
       <dl class="scores">
         <div><dt>"Weeks dry"</dt><dd>"{session.home.dry_weeks}"</dd></div>
         <div><dt>"Best"</dt><dd>"{session.progress.best}"</dd></div>
@@ -62,6 +64,7 @@ view Page() {
         forecast={session.forecast}
         word_counts={session.word_counts}
       />
+      if session.has_just_earned { <FallingFeather/> }
     </div>
     <div class="below" on.keydown={keep_enter(event)}>
       if session.home.raft.is_dry() { <Controls/> } else { <Ending/> }

@@ -2,6 +2,7 @@
 import icons { Icon }
 import widgets/dialog
 import ./rules/floor { full_buoyancy, lift, sag }
+import ./rules/progress { feather_weeks }
 import ./session
 
 pub view Menu() {
@@ -37,6 +38,13 @@ view Help(on.close) {
       "Green keys lift the column that you're typing over, and faded keys lead to no word. The most endangered column has a ring round its gauge, and Hint looks for a word to lift it."
     </p>
     <p>"Think a week ahead: an A laid on a T may sag now, but it sets up CAT, HAT and ten more."</p>
+    <h3>"Feathers and tries"</h3>
+    <p>
+      "Keep your first try at today's island dry for {feather_weeks} weeks, before midnight, and you earn a feather. Hints are allowed. Feathers on days in a row make a streak."
+    </p>
+    <p>
+      "Every island keeps its game. Once you've laid a word, Start again begins the island's next try, and gives up this one if it's still afloat. Only the first try can earn a feather."
+    </p>
     <div class="actions">
       <button class="primary" on.click={on.close()}>"Back to the lake"</button>
     </div>
@@ -49,6 +57,7 @@ view NewIsland(on.close) {
     <p>"Its game will be here when you come back. Today's island is the same for everyone."</p>
     if session.playing.has_begun() and session.home.raft.is_dry() {
       <p>"If you start again, you give up this try, and begin the next from week 1."</p>
+      if session.weeks_to_feather is not none { <p>"Only this first try can earn the feather."</p> }
     }
     <div class="actions">
       <button on.click={on.close()}>"Stay here"</button>

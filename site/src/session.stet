@@ -8,7 +8,7 @@ import ./rules/hint { Hint }
 import ./rules/island { Raft, Refusal }
 import ./rules/keys { Keys }
 import ./rules/place { Place, last_number }
-import ./rules/progress { OldSave, Progress }
+import ./rules/progress { OldSave, Progress, feather_weeks }
 import ./rules/words { Letter, Word, listed, word_size }
 
 // The old save is only read. A tab that's still running the old page writes it whole, and would
@@ -17,7 +17,6 @@ live old_save = storage.slot("reeds", OldSave {})
 live saved = storage.slot("almanac", Progress(@old_save.value))
 pub live progress = @saved.value
 
-// This is for what the page shows. A move reads the clock itself, since a timer may be late.
 pub var today = date_now()
 
 // Each tab has its own island, and this is how that opens.
@@ -27,11 +26,16 @@ pub var draft: List<Letter> = []
 // Whether the player has just tried to lay a word that isn't finished.
 pub var was_too_short = false
 
+// Whether the word that was just laid earned a feather.
+pub var has_just_earned = false
+
 pub live playing: Game = @progress.resumed(@opening, listed)
-live try_number = @progress.islands.get(@opening.title)?.count() else 1
+live try_number = @progress.try_number(@opening.title)
 pub live heading: Text = @opening.title + (if @try_number > 1 { ", try {@try_number}" } else { "" })
 pub live is_on_todays = @opening.title == Place.daily(@today).title()
 pub live home = @playing.replay(listed) else panic("only a legal game is resumed")
+pub live has_feather = @progress.has_feather(@opening.title, listed)
+pub live weeks_to_feather: Int? = @progress.weeks_to_feather(@opening.title, @home, @today)
 pub live typed: Text = @draft.map(letter => "{Char(letter)}").join("")
 live finished: Word? = Word.of(@typed)
 
@@ -58,11 +62,17 @@ fn date_now() -> Date {
   locale.local_date(now) else time.date(now)
 }
 
+// Each move reads the clock too, since a timer is late on a device that has slept.
+pub fn check_date() -> Date {
+  @today = date_now()
+  @today
+}
+
 // Midnight falls on a whole minute in every zone. One long sleep would miss a change of the clock.
 task follow_the_date {
   loop {
     await sleep(1m - Duration.from_ms(Clock.now().ms().floor_mod(60_000)))
-    @today = date_now()
+    _ = check_date()
   }
 }
 
@@ -86,17 +96,17 @@ fn first_opening() -> Game {
 
 pub fn go_to(title: Text) {
   @opening = @progress.opening_of(title, listed) else return
-  day = date_now()
+  day = check_date()
   @saved.change(it => it.visit(title, day))
   clear()
 }
 
-pub fn go_to_todays() { go_to(Place.daily(date_now()).title()) }
+pub fn go_to_todays() { go_to(Place.daily(check_date()).title()) }
 
 pub fn go_to_random() { go_to(Place.drifting(1 + Random.below(last_number)).title()) }
 
 pub fn start_again() {
-  (seen, fresh, day) = (@playing, @opening, date_now())
+  (seen, fresh, day) = (@playing, @opening, check_date())
   if @saved.change(it => it.start_again(seen, fresh, day, listed)) { clear() }
 }
 
@@ -112,6 +122,7 @@ pub fn erase() {
 
 pub fn clear() {
   @draft.clear()
+  @has_just_earned = false
   @was_too_short = false
 }
 
@@ -119,12 +130,14 @@ pub fn lay() {
   @was_too_short = @finished is none
   if @refusal is not none { return }
   word = @finished else return
-  (seen, day) = (@playing, date_now())
-  if @saved.change(it => it.lay(seen, word, day, listed)) { clear() }
+  (seen, day) = (@playing, check_date())
+  if not @saved.change(it => it.lay(seen, word, day, listed)) { return }
+  clear()
+  @has_just_earned = @has_feather and @try_number == 1 and seen.week() == feather_weeks
 }
 
 pub fn ask_for_hint() {
-  (seen, day) = (@playing, date_now())
+  (seen, day) = (@playing, check_date())
   @saved.change(it => it.note_hint(seen, day, listed))
   clear()
   if @advice is some(found) { @draft = found.word.bytes.map(byte => Letter(byte)) }

@@ -2,17 +2,21 @@
 import json { Json }
 import time { Date }
 import ./game { Game, is_legal }
-import ./island { layer_count, raft_of }
+import ./island { Island, layer_count, raft_of }
 import ./place { Place }
 import ./words { Word }
 
+pub const feather_weeks = 10
+
 // An island's games. `earlier` has those that were left by starting again, oldest first.
-pub data Tries { earlier: List<Game> = [], latest: Game }
+pub data Tries { earlier: List<Game> = [], latest: Game, earned_feather: Bool = false }
 pub Tries is Json
 
 pub fn Tries.count(self) -> Int { @earlier.size + 1 }
 
 pub fn Tries.all(self) -> List<Game> { @earlier + [@latest] }
+
+pub fn Tries.first(self) -> Game { @earlier.first() else @latest }
 
 // Other files can't write these fields, so a score changes only by the functions here.
 pub type Progress {
@@ -119,7 +123,11 @@ fn remember_hints(edit hinted_earlier: List<Text>, left: Game) {
 // stood in for that, which is now set aside.
 fn Progress.keep(edit self, from: Game, take next: Game) {
   edit tries = @islands.get_or_insert(next.title, Tries { latest: from })
-  if tries.latest != from { remember_hints(edit @hinted_earlier, tries.latest) }
+  if tries.latest != from {
+    remember_hints(edit @hinted_earlier, tries.latest)
+    if tries.earlier.is_empty() { tries.earned_feather = false }
+  }
+
   tries.latest = next
 }
 
@@ -149,6 +157,37 @@ pub fn Progress.opening_of(self, title: Str, listed: [Word]) -> Game? {
   games = (try @islands.get(title)).all()
   legal = try games.first_where(game => game.replay(listed) is not none)
   Game { title, laid: legal.laid[..layer_count] }
+}
+
+pub fn Progress.try_number(self, title: Str) -> Int {
+  claim result == @earlier_tries(title).size + 1
+
+  @islands.get(title)?.count() else 1
+}
+
+// A feather is set aside along with the game that earned it.
+pub fn Progress.has_feather(self, title: Str, listed: [Word]) -> Bool {
+  claim result
+    == (@islands.get(title) is some(tries)
+      and tries.earned_feather
+      and is_legal(tries.first().laid, listed))
+
+  tries = @islands.get(title) else return false
+  tries.earned_feather and tries.first().replay(listed) is not none
+}
+
+// How many more dry weeks would earn a feather, if one can be earned. `home` is the latest try.
+pub fn Progress.weeks_to_feather(self, title: Str, home: Island, today: Date) -> Int? {
+  spec can_earn = @is_feather_try(title, today) and home.raft.is_dry() and home.dry_weeks < 10
+  claim result == if can_earn { some(10 - home.dry_weeks) } else { none }
+
+  if title != Place.daily(today).title() or @try_number(title) > 1 { return none }
+  if not home.raft.is_dry() or home.dry_weeks >= feather_weeks { return none }
+  feather_weeks - home.dry_weeks
+}
+
+spec fn Progress.is_feather_try(self, title: Str, today: Date) -> Bool {
+  title == "Island of {today}" and @earlier_tries(title).is_empty()
 }
 
 // The island that the page loads on.
@@ -234,11 +273,25 @@ pub fn Progress.lay(edit self, seen: Game, word: Word, today: Date, listed: [Wor
   // However long ago a hint was given, no week after it counts as unaided.
   claim if is_aided { @best_unaided == old @best_unaided }
 
+  spec is_tenth_dry_week = laid.size == 13 and raft_of(laid).is_dry()
+  claim if result {
+    @has_feather(seen.title, listed)
+      == ((old self).has_feather(seen.title, listed)
+        or (is_tenth_dry_week and (old self).is_feather_try(seen.title, today)))
+  }
+
   from = @resumed(seen, listed)
   if from.laid != seen.laid { return false }
   next = Game { ..from, laid: from.laid + [word] }
   score = next.replay(listed)?.dry_weeks else return false
   @keep(from, next)
+
+  // An eleventh word that floods leaves the score at ten too.
+  is_tenth = from.week() == feather_weeks and score == feather_weeks
+  if is_tenth and seen.title == Place.daily(today).title() and @try_number(seen.title) == 1 {
+    @islands[seen.title].earned_feather = true
+  }
+
   @visit(seen.title, today)
   @best = max(@best, score)
   if from.hinted_weeks.is_empty() and not @hinted_earlier.has(seen.title) {

@@ -43,7 +43,7 @@ test "a flooded game takes no hint" {
 }
 
 test "what players have saved is read back whole" {
-  text = `{"islands":{"Sample":{"earlier":[{"title":"Sample","laid":["ETHER","TENSE","ABOUT","FIZZY"],"hinted_weeks":[]}],"latest":{"title":"Sample","laid":["ETHER","TENSE","ABOUT","CABBY"],"hinted_weeks":[2]}}},"last":"Sample","last_day":"2027-03-01","best":7,"best_unaided":3,"hinted_earlier":["Drifting island 7"]}`
+  text = `{"islands":{"Sample":{"earlier":[{"title":"Sample","laid":["ETHER","TENSE","ABOUT","FIZZY"],"hinted_weeks":[]}],"latest":{"title":"Sample","laid":["ETHER","TENSE","ABOUT","CABBY"],"hinted_weeks":[2]},"earned_feather":true}},"last":"Sample","last_day":"2027-03-01","best":7,"best_unaided":3,"hinted_earlier":["Drifting island 7"]}`
   progress = json.decode<Progress>(text)
   expect progress.hinted_earlier == ["Drifting island 7"]
   expect (progress.best, progress.best_unaided) == (7, 3)

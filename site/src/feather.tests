@@ -1,0 +1,74 @@
+// When a feather is earned, and what the page says of it.
+import test_tabs { BrowserTab, css, open_blank_tab, open_tab, wait }
+import ./helpers { choose, good_line, open_old_save, play, poor_line, shown, spell }
+
+with test_tabs
+
+const nine_words = "mocha egret geode apron reign riser elope recap agate"
+
+fn note(tab: BrowserTab) -> Text { shown(tab, ".feather-note") }
+
+fn is_celebrating(tab: BrowserTab) -> Bool {
+  is_falling = tab.count(css(".falling-feather")) == 1
+  expect shown(tab, ".message").contains("You've earned a feather") == is_falling
+  is_falling
+}
+
+test "the feather is counted down to, comes with the tenth word, and play goes on" {
+  tab = open_tab("/")
+  expect note(tab) == "Feather in 10 more weeks"
+  play(tab, nine_words)
+  expect note(tab) == "Feather in 1 more week" and not is_celebrating(tab)
+  play(tab, "tamer")
+  expect note(tab) == "Feather earned" and is_celebrating(tab)
+  spell(tab, "f")
+  expect shown(tab, ".message") == "Green keys make a word in column 2."
+  play(tab, "izzy")
+  expect shown(tab, ".scores dd") == "11|11|11" and not is_celebrating(tab)
+  tab.reload()
+  expect note(tab) == "Feather earned"
+}
+
+test "a feather outlasts its try, and isn't earned twice" {
+  tab = open_tab("/")
+  play(tab, good_line)
+  choose(tab, "Start again")
+  expect note(tab) == "Feather earned" and not is_celebrating(tab)
+  play(tab, good_line)
+  expect note(tab) == "Feather earned" and not is_celebrating(tab)
+}
+
+test "there's none to earn after a flood, on a later try or on a drifting island" {
+  tab = open_tab("/")
+  play(tab, poor_line)
+  expect note(tab) == ""
+  tab.click("Start again")
+  expect note(tab) == ""
+  play(tab, good_line)
+  expect note(tab) == "" and not is_celebrating(tab)
+  choose(tab, "A random island")
+  expect note(tab) == ""
+}
+
+test "the tenth word has to come before the player's own midnight" {
+  tab = open_blank_tab()
+  tab.set_time_zone("Asia/Kathmandu")
+  tab.visit("/")
+  play(tab, nine_words)
+
+  // It was 14:45 there when the page opened.
+  is_late = each(false, true)
+  wait(if is_late { 9h + 15m } else { 9h + 14m })
+  expect note(tab) == if is_late { "" } else { "Feather in 1 more week" }
+  play(tab, "tamer")
+  expect shown(tab, ".scores dd") == "10|10|10" and is_celebrating(tab) == not is_late
+  expect note(tab) == if is_late { "" } else { "Feather earned" }
+}
+
+test "an old save that already has ten weeks gets no feather, then or later" {
+  laid = "BLEAK RASPS OVOID {good_line.upper_ascii()}".replace(" ", `","`)
+  tab = open_old_save(`{"current":{"title":"Island of 2027-03-01","laid":["` + laid + `"]}}`)
+  expect note(tab) == ""
+  play(tab, "fizzy")
+  expect shown(tab, ".scores dd") == "11|11|11" and note(tab) == ""
+}
