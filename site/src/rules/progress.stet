@@ -245,7 +245,7 @@ pub fn Progress.start_again(
   true
 }
 
-spec fn score_of(laid: [Word]) -> Int {
+pub spec fn score_of(laid: [Word]) -> Int {
   require laid.size >= 3
 
   laid.size - 3 - (if raft_of(laid).is_dry() { 0 } else { 1 })
