@@ -95,7 +95,7 @@ body { margin: 0; background: var(--lake); color: var(--foam) }
   background: var(--sky);
 }
 .masthead hgroup { flex: 1 1 19rem }
-.masthead :is(h1, hgroup p, dt, dd) { margin: 0; color: var(--ink) }
+.masthead :is(h1, hgroup p), .scores :is(dt, dd) { margin: 0; color: var(--ink) }
 .masthead h1 { font-size: 1.7rem; line-height: 1.1 }
 .scores { display: flex; gap: 1.1rem; margin: 0; text-align: center }
 .scores dt { font-size: .75rem }
@@ -104,8 +104,9 @@ body { margin: 0; background: var(--lake); color: var(--foam) }
 
 /* The feather's note shares the title's line, so that the masthead is no taller for it. */
 .masthead hgroup { display: grid; grid-template-columns: auto 1fr; align-items: center; gap: 0 .6rem }
+.masthead hgroup p { white-space: nowrap }
 .masthead h1 { grid-column: 1 / -1 }
-.feather-note { display: flex; align-items: center; gap: .2rem; color: #7a2e12; font-size: .8rem; white-space: nowrap }
+.feather-note { display: flex; align-items: center; gap: .2rem; color: #7a2e12; font-size: .8rem; white-space: nowrap; overflow: hidden; contain: inline-size }
 .feather-note.earned { font-weight: 700 }
 #board { position: relative }
 .falling-feather {
@@ -168,7 +169,7 @@ body { margin: 0; background: var(--lake); color: var(--foam) }
 @media (max-width: 36rem) and (max-height: 45rem) {
   .scene { --rest: 360px }
   .masthead { row-gap: .1rem; padding-top: .4rem }
-  .masthead :is(h1, dd) { font-size: 1.25rem }
+  .masthead h1, .scores dd { font-size: 1.25rem }
   .messages { min-height: 4.4rem }
   .key { height: 2.5rem }
   .controls .actions { margin-top: .5rem }
@@ -178,6 +179,19 @@ body { margin: 0; background: var(--lake); color: var(--foam) }
 /* The menu, the ending and the logbook */
 .tools { display: flex; gap: .4rem }
 .tools button { background: #ffffff80; border-color: #22302f40; color: var(--ink) }
+
+/* The buttons mustn't wrap the masthead onto another line, which would push the keyboard down. */
+@media (max-width: 60rem) { .tools .wide-only { display: none } }
+@media (max-width: 24rem), (36rem < width <= 45rem) {
+  .masthead { column-gap: .5rem }
+  .scores { gap: .6rem }
+  .tools { gap: .25rem }
+}
+@media (max-width: 22rem) {
+  .tools button { padding-inline: .5rem }
+  .feather-note:not(.earned) svg { display: none }
+}
+
 dialog { background: var(--lake); color: var(--foam) }
 .rules { display: grid; gap: .4rem; padding-left: 1.3rem }
 h2 { font-family: var(--font-heading) }
@@ -191,3 +205,23 @@ h2 { font-family: var(--font-heading) }
 .tiles { display: flex; gap: 2px }
 .tiles b { width: 1.9rem; border-radius: 6px; background: #c9ab74; color: var(--ink); line-height: 1.7rem }
 .tiles .made { background: var(--leaf) }
+
+/* The almanac. Only its rows scroll, so the field and the way out stay in view. */
+.almanac[open] { display: flex; flex-direction: column; gap: .7rem; width: 42rem }
+.almanac > * { flex: none; margin: 0 }
+.almanac > header { display: flex; align-items: center; justify-content: space-between; gap: 1rem }
+.almanac h2 { margin: 0 }
+.almanac > header button { background: var(--shallows); color: var(--foam) }
+.streaks { display: flex; gap: 1.6rem }
+.streaks div { display: flex; align-items: baseline; gap: .5rem }
+.almanac dt { color: var(--mist) }
+.almanac dd { margin: 0; color: var(--reed); font: 700 1.6rem/1.1 var(--font-heading) }
+.go-to { display: grid; grid-template-columns: minmax(0, 1fr) auto; align-items: end; gap: .3rem .5rem }
+.go-to .primary { align-self: end; background: var(--reed); color: var(--ink) }
+.go-to p { grid-column: 1 / -1; margin: 0; font-size: .875rem }
+.almanac .islands { flex: 0 1 auto; min-height: 6rem; max-height: 60dvh }
+.islands tr { --row-background: var(--lake) }
+.islands thead th { background: var(--lake); color: var(--mist) }
+.islands :is(tr, th, td) { border-color: var(--shallows) }
+.islands tbody tr:hover { --row-background: var(--shallows) }
+.feather { margin-left: .4rem; color: var(--reed) }

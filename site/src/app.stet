@@ -3,6 +3,7 @@ import ./controls { Controls }
 import ./feather { FallingFeather, FeatherNote }
 import ./logbook { Ending, Logbook }
 import ./menu { Menu }
+import ./rules/almanac
 import ./rules/game { Game }
 import ./rules/hint
 import ./rules/keys { Keys }
@@ -19,6 +20,7 @@ claim before Progress.opening_of(_, _, given) { given == listed }
 claim before Progress.start_again(_, _, _, _, given) { given == listed }
 claim before Progress.lay(_, _, _, _, given) { given == listed }
 claim before Progress.note_hint(_, _, _, given) { given == listed }
+claim before almanac.rows(_, given) { given == listed }
 claim before Keys.new(_, _, given) { given == listed }
 claim before hint.find(_, given) { given == listed }
 claim before hint.word_count(_, _, given) { given == listed }

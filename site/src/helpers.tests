@@ -40,6 +40,27 @@ pub fn choose(tab: BrowserTab, button: Str) {
   tab.click(css("dialog button", text: button))
 }
 
+// Goes to an island by the almanac's field.
+pub fn go_to(tab: BrowserTab, entry: Str) {
+  tab.click("Almanac")
+  tab.type("Go to a date or a number", entry)
+  tab.press("enter")
+}
+
+// The two streaks, and then a line for each row, which ends in a star if it has a feather.
+pub fn read_almanac(tab: BrowserTab) -> List<Text> {
+  tab.click("Almanac")
+  feathered = tab.texts(css("tr:has(.feather) .row-link"))
+  rows = tab.texts(css("tr:has(.row-link)"))
+  lines = List.filled_by(rows.size, at => {
+    rows[at] + (if feathered.has(tab.texts(css(".row-link"))[at]) { " *" } else { "" })
+  })
+
+  streaks = shown(tab, ".streaks dd")
+  tab.click("Back to the lake")
+  [streaks] + lines
+}
+
 // Both tabs act at once: `other` moves, and its save lands before `tab` hears of it.
 pub fn move_unheard(tab: BrowserTab, move: fn(BrowserTab)) {
   other = open_blank_tab(browser: "other")

@@ -10,6 +10,8 @@ type Detour =
   | stay
   | todays_island
   | random_island
+  | almanac
+  | almanac_row
   | flood
   | again
   | again_after_flood
@@ -24,6 +26,11 @@ fn take_detour(tab: BrowserTab, detour: Detour, push: fn(Str)) {
     :stay => ["New island", "Stay here"]
     :todays_island => ["New island", "Today's island"]
     :random_island => ["New island", "A random island"]
+    :almanac => ["Almanac", "Back to the lake"]
+    :almanac_row => {
+      play(tab, "fizzy")
+      ["Almanac", css(".row-link")]
+    }
     :flood => {
       play(tab, "fizzy dizzy fuzzy jazzy tizzy pizza")
       ["Build another island"]
@@ -81,7 +88,8 @@ test "holding Enter lays a word only where one press would, wherever the focus i
   set_time_limit(120s)
   tab = open_sample()
   spell(tab, "cabby")
-  target = each("How to play", "New island", "Q", "Erase", "Hint", "Clear", "Lay the reeds", "")
+  target =
+    each("How to play", "Almanac", "New island", "Q", "Erase", "Hint", "Clear", "Lay the reeds", "")
   if target != "" { tab.focus(target) }
   tab.key_down("enter")
   for _ in 0..each(0..4) { tab.key_repeat("enter") }

@@ -1,6 +1,6 @@
 // What fits in the window, and whether the lines under the slots can be read.
-import test_tabs { BrowserTab, css }
-import ./helpers { layers_of, open_on, open_sample, play, spell }
+import test_tabs { BrowserTab, css, open_tab }
+import ./helpers { choose, good_line, layers_of, open_on, open_sample, play, spell }
 
 with test_tabs
 
@@ -65,6 +65,33 @@ test "the buttons are in view in every common window, with the longest messages"
     for (width, height) in windows {
       tab.resize(width, height)
       expect_buttons_in_view(tab, width, height)
+    }
+  }
+}
+
+test "the buttons are in view in every common window, beside a feather's note or a try's number" {
+  set_time_limit(120s)
+  tab = open_tab("/")
+  for step in ["the countdown", "the feather", "a second try"] {
+    if step == "the feather" { play(tab, good_line) }
+    if step == "a second try" { choose(tab, "Start again") }
+    for (width, height) in windows {
+      tab.resize(width, height)
+      expect_buttons_in_view(tab, width, height)
+      expect not tab.overflows_horizontally(css("html"))
+      expect not tab.overflows_horizontally(css(".feather-note"))
+    }
+  }
+}
+
+// These heights were measured before the masthead had a third button.
+test "the masthead takes no more lines than it did, at any width" {
+  set_time_limit(120s)
+  tab = open_tab("/")
+  for (widths, height) in [([330, 340, 360, 390, 540], 95.0), ([660, 700, 820, 900, 970], 69.0)] {
+    for width in widths {
+      tab.resize(width, 650)
+      expect tab.bounding_box(css(".masthead")).height <= height
     }
   }
 }

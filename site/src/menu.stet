@@ -1,23 +1,29 @@
 // The masthead's buttons, and the dialogs that they open.
 import icons { Icon }
 import widgets/dialog
+import ./almanac { Almanac }
 import ./rules/floor { full_buoyancy, lift, sag }
 import ./rules/progress { feather_weeks }
 import ./session
 
 pub view Menu() {
   var shows_help = false
+  var shows_almanac = false
   var is_choosing = false
 
   <div class="tools">
     <button aria-label="How to play" on.click={@shows_help = true}>
       <Icon name={icons.book_open}/><span class="wide-only">"How to play"</span>
     </button>
+    <button aria-label="Almanac" on.click={@shows_almanac = true}>
+      <Icon name={icons.calendar_days}/><span class="wide-only">"Almanac"</span>
+    </button>
     <button aria-label="New island" on.click={@is_choosing = true}>
       <Icon name={icons.sailboat}/><span class="wide-only">"New island"</span>
     </button>
   </div>
   if @shows_help { <Help on.close={@shows_help = false}/> }
+  if @shows_almanac { <Almanac on.close={@shows_almanac = false}/> }
   if @is_choosing { <NewIsland on.close={@is_choosing = false}/> }
 }
 

@@ -1,4 +1,5 @@
 // The almanac's row for each island, and the streaks that its feathers make.
+import fields
 import time { Date }
 import ./game { Game, is_legal }
 import ./island { Island, raft_of }
@@ -12,6 +13,7 @@ pub data FirstTry { weeks: Int, hints: Int, fate: Fate }
 
 // `first_try` is none if that game was set aside. `feather` is the date that one was earned for.
 pub data Row { title: Text, feather: Date?, first_try: FirstTry?, tries: Int, most_weeks: Int }
+pub Row is fields.Fields
 
 // Searching the whole list for each word of each game would take too long, so `known` has it as a
 // set.

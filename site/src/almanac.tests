@@ -1,0 +1,158 @@
+// The ticket's cases for the almanac, each from 2027-03-01 at 09:00.
+import test_tabs { css, open_tab, wait }
+import ./helpers {
+  choose, go_to, good_line, layers_of, open_old_save, play, poor_line, read_almanac, shown, spell,
+}
+
+with test_tabs
+
+test "an empty almanac says how to fill it" {
+  tab = open_tab("/")
+  expect read_almanac(tab) == ["0|0"]
+  tab.click("Almanac")
+  expect tab.is_visible("Lay a word, and its island will be listed here.")
+}
+
+test "case 1: a friend's island is reached by its number, and today's is kept" {
+  tab = open_tab("/")
+  play(tab, "mocha egret")
+  tab.click("Hint")
+  go_to(tab, "042")
+  expect shown(tab, "hgroup p") == "Drifting island 42" and layers_of(tab) == "HEXES BLIND EASEL"
+  expect tab.count(css(".typed")) == 0
+  play(tab, "mocha")
+  tab.reload()
+  expect shown(tab, "hgroup p") == "Drifting island 42" and layers_of(tab) == "BLIND EASEL MOCHA"
+  choose(tab, "Today's island")
+  expect shown(tab, ".scores dd").starts_with("2|") and shown(tab, ".gauge text") == "8|7|7|7|8"
+  play(tab, "mocha")
+  expect shown(tab, ".message") == "MOCHA has been used, and can't return."
+  expect read_almanac(tab) == [
+    "0|0",
+    "Island of 2027-03-01 2 weeks dry, 1 hint, afloat",
+    "Drifting island 42 1 week dry, 0 hints, afloat",
+  ]
+}
+
+test "case 2: a second try earns no feather" {
+  tab = open_tab("/")
+  play(tab, poor_line)
+  choose(tab, "Today's island")
+  expect tab.count(css(".ending")) == 1
+  choose(tab, "Start again")
+  play(tab, good_line)
+  expect shown(tab, "hgroup p") == "Island of 2027-03-01, try 2"
+  expect shown(tab, ".scores dd") == "10|10|10"
+  expect read_almanac(tab)
+    == ["0|0", "Island of 2027-03-01 5 weeks dry, 0 hints, flooded 2 tries, 10 weeks at most"]
+}
+
+test "case 3: a try that's left afloat is given up, and its hint still counts" {
+  tab = open_tab("/")
+  play(tab, "mocha")
+  tab.click("Hint")
+  choose(tab, "Start again")
+  play(tab, poor_line)
+  tab.click("Copy result")
+  expect (tab.copied() else "").lines()[1]
+    == "Island of 2027-03-01, try 2: 5 weeks dry, with 0 hints, after hints on an earlier try"
+  expect shown(tab, ".scores dd") == "5|5|1"
+  expect read_almanac(tab)
+    == ["0|0", "Island of 2027-03-01 1 week dry, 1 hint, given up 2 tries, 5 weeks at most"]
+}
+
+test "case 4: feathers make a streak, which lasts a day without play" {
+  set_time_limit(120s)
+  tab = open_tab("/")
+  tab.click("Hint")
+  tab.click("Clear")
+  play(tab, good_line)
+  choose(tab, "Start again")
+  first = "Island of 2027-03-01 10 weeks dry, 1 hint, given up 2 tries, 10 weeks at most *"
+  expect read_almanac(tab) == ["1|1", first]
+  wait(24h)
+  tab.reload()
+  expect layers_of(tab) == "GROOM LARCH LEPER" and read_almanac(tab) == ["1|1", first]
+  play(tab, "elope getup agile huffy aloft aloof terra egret niece usual")
+  second = "Island of 2027-03-02 10 weeks dry, 0 hints, afloat *"
+  expect read_almanac(tab) == ["2|2", second, first]
+  reloads = each(true, false)
+  for streaks in ["2|2", "0|2"] {
+    wait(24h)
+    if reloads { tab.reload() }
+    expect read_almanac(tab) == [streaks, second, first]
+  }
+}
+
+test "case 5: a tenth word after midnight earns no feather, and keeps the page on its island" {
+  set_time_limit(120s)
+  tab = open_tab("/")
+  play(tab, good_line.cut_last(' ').0)
+  wait(24h)
+  play(tab, "tamer")
+  expect read_almanac(tab) == ["0|0", "Island of 2027-03-01 10 weeks dry, 0 hints, afloat"]
+  tab.reload()
+  expect shown(tab, "hgroup p") == "Island of 2027-03-01"
+  go_to(tab, "2027-02-28")
+  play(tab, poor_line)
+  tab.click("Today's island")
+  expect shown(tab, "hgroup p") == "Island of 2027-03-02"
+}
+
+test "case 6: the field refuses with a reason, and changes nothing" {
+  tab = open_tab("/")
+  spell(tab, "mo")
+  tab.click("Almanac")
+  for (entry, reason) in [
+    ("2027-03-02", "That day hasn't come yet. Today is 2027-03-01."),
+    ("2026-12-31", "The daily islands begin on 2027-01-01."),
+    ("2027-02-30", "There's no such date."),
+    ("0", "Drifting islands are numbered from 1 to 99999."),
+    ("100000", "Drifting islands are numbered from 1 to 99999."),
+    ("reeds", "Enter a date like 2027-03-01, or a number from 1 to 99999."),
+    ("", "Enter a date like 2027-03-01, or a number from 1 to 99999."),
+  ] {
+    tab.type("Go to a date or a number", entry)
+    tab.press("enter")
+    expect shown(tab, "#refusal") == reason
+  }
+
+  tab.press("backspace")
+  tab.press("escape")
+  expect tab.count(css("dialog")) == 0 and shown(tab, ".typed .bundle text") == "M|O"
+  expect shown(tab, "hgroup p") == "Island of 2027-03-01" and tab.stored(:local, "almanac") is none
+}
+
+test "case 6: the rows are in order, and lead to their islands" {
+  tab = open_tab("/")
+  for entry in ["42", "2027-02-28", "7", "2027-03-01"] {
+    go_to(tab, entry)
+    play(tab, "fizzy")
+  }
+
+  go_to(tab, "9")
+  tab.click("Almanac")
+  expect shown(tab, ".row-link")
+    == "Island of 2027-03-01|Island of 2027-02-28|Drifting island 7|Drifting island 42"
+  tab.click("Drifting island 7")
+  expect layers_of(tab) == "ROANS AIRED FIZZY" and tab.count(css("dialog")) == 0
+}
+
+test "case 7: an old save keeps its scores and hints, and can still earn its feather" {
+  game =
+    `{"title":"Island of 2027-03-01","laid":["BLEAK","RASPS","OVOID","MOCHA"],"hinted_weeks":[1]}`
+  rest = `,"best":7,"best_unaided":3,"hinted_earlier":["Drifting island 42"]}`
+  tab = open_old_save(`{"current":` + game + rest)
+  expect layers_of(tab) == "RASPS OVOID MOCHA" and shown(tab, ".scores dd") == "1|7|3"
+  go_to(tab, "42")
+  play(tab, "fizzy jazzy dizzy fuzzy")
+  expect shown(tab, ".scores dd") == "4|7|3"
+  choose(tab, "Today's island")
+  play(tab, good_line.cut(' ').1 else "")
+  expect shown(tab, ".scores dd") == "10|10|3"
+  expect read_almanac(tab) == [
+    "1|1",
+    "Island of 2027-03-01 10 weeks dry, 1 hint, afloat *",
+    "Drifting island 42 4 weeks dry, 0 hints, afloat",
+  ]
+}
