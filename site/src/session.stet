@@ -14,7 +14,7 @@ import ./rules/words { Letter, Word, listed, word_size }
 // The old save is only read. A tab that's still running the old page writes it whole, and would
 // wipe out an almanac that was kept under the same key.
 live old_save = storage.slot("reeds", OldSave {})
-live saved = storage.slot("almanac", Progress(@old_save.value))
+live saved = storage.slot("almanac", Progress(@old_save.value), from_text: Progress.read)
 pub live progress = @saved.value
 
 pub var today = date_now()

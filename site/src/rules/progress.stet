@@ -82,6 +82,51 @@ pub fn Progress.new(save: OldSave = OldSave {}) -> Progress {
   }
 }
 
+// A save with each game as it was written, whatever its words.
+data LooseGame { laid: List<Text> = [], hinted_weeks: List<Int> = [] }
+
+data LooseTries {
+  earlier: List<json.RawJson> = [],
+  latest: json.RawJson? = none,
+  earned_feather: Bool = false,
+}
+
+data LooseSave {
+  islands: Map<Text, LooseTries> = Map(),
+  last: Text? = none,
+  last_day: Date? = none,
+  best: Int = 0,
+  best_unaided: Int = 0,
+  hinted_earlier: List<Text> = [],
+}
+
+LooseSave is Json
+LooseGame is Json
+
+// One game that can't be read mustn't cost the rest, so it's read as an illegal one, with no words.
+pub fn Progress.read(text: Str) -> Progress? {
+  if json.try_decode<Progress>(text) is some(whole) { return whole }
+  LooseSave { islands: loose, last, last_day, best, best_unaided, hinted_earlier } =
+    try json.try_decode<LooseSave>(text)
+  var islands = Map<Text, Tries>()
+  for title, tries in loose {
+    islands[title] = Tries {
+      earlier: tries.earlier.map(game => read_game(title, game.text())),
+      latest: read_game(title, tries.latest?.text() else ""),
+      earned_feather: tries.earned_feather,
+    }
+  }
+
+  Progress { islands, last, last_day, best, best_unaided, hinted_earlier }
+}
+
+fn read_game(title: Str, text: Str) -> Game {
+  loose = json.try_decode<LooseGame>(text) else LooseGame {}
+  words = loose.laid.filter_map(word => Word.of(word))
+  laid: List<Word> = if words.size == loose.laid.size { words } else { [] }
+  Game { title, laid, hinted_weeks: loose.hinted_weeks }
+}
+
 // Whether a hint has been asked for on the island with this title.
 spec fn Progress.has_had_hint(self, title: Str) -> Bool {
   @hinted_earlier.has(title)

@@ -50,6 +50,10 @@ test "what players have saved is read back whole" {
   expect progress.islands["Sample"].count() == 2
   expect progress.playing().week() == 2 and progress.playing().is_hinted()
   expect json.encode(progress) == text
+
+  // A title that isn't its island's is mended, and every other field gets through.
+  expect Progress.read(text.replace(`"title":"Sample"`, `"title":"Other"`)) == progress
+  expect Progress.read(text[..text.size - 1]) is none
 }
 
 test "a save from before the almanac is read back whole" {
