@@ -118,7 +118,7 @@ body { margin: 0; background: var(--lake); color: var(--foam) }
   color: #d9480f;
   pointer-events: none;
 }
-.falling-feather svg { width: 6rem; height: 6rem; fill: #fff3d6; opacity: 0; animation: fall 4s ease-in-out }
+.falling-feather svg { width: 6rem; height: 6rem; fill: #fff3d6; stroke-width: 1; opacity: 0; animation: fall 4s ease-in-out }
 
 @keyframes fall {
   from { opacity: 0; transform: translate(-60px, -150px) rotate(30deg) }

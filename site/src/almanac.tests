@@ -1,5 +1,6 @@
 // The ticket's cases for the almanac, each from 2027-03-01 at 09:00.
-import test_tabs { css, open_tab, wait }
+import test_tabs { css, open_blank_tab, open_tab, wait }
+import time { Date }
 import ./helpers {
   choose, go_to, good_line, layers_of, open_old_save, play, poor_line, read_almanac, shown, spell,
 }
@@ -155,4 +156,50 @@ test "case 7: an old save keeps its scores and hints, and can still earn its fea
     "Island of 2027-03-01 10 weeks dry, 1 hint, afloat *",
     "Drifting island 42 4 weeks dry, 0 hints, afloat",
   ]
+}
+
+const thirty_weeks = "SPREE PANTS OPERA PAPAW IRATE HARES GEESE UNIFY LOSER WIPER ABUSE PINUP ARENA HATER SPADE ALTOS KARMA STASH EERIE YEAST HYENA TAPIR CHASE AGAPE AUTOS ELECT LAGER AORTA ABORT BANAL ATRIA TRUER CABLE"
+
+// The 59 days before today, each with a feather, and 941 drifting islands, all of 30 weeks.
+fn large_save() -> Text {
+  days = Date { year: 2027, month: 1, day: 1 }.through(Date { year: 2027, month: 2, day: 28 })
+  titles =
+    days.map(day => "Island of {day}") + List.filled_by(941, at => "Drifting island {99_999 - at}")
+  laid = thirty_weeks.replace(" ", `","`)
+  islands = titles.map(title => {
+    game = `{"title":"` + title + `","laid":["` + laid + `"],"hinted_weeks":[1,2]}`
+    "\"{title}\":\{\"latest\":{game},\"earned_feather\":{title.starts_with("Island")}}"
+  })
+
+  `{"islands":{` + islands.join(",") + `},"best":30}`
+}
+
+// A test's clock is simulated, so the speed at this size is measured by hand.
+test "case 8: a thousand islands are kept, and the almanac still fits a phone" {
+  set_time_limit(120s)
+  tab = open_blank_tab()
+  tab.store(:local, "almanac", large_save())
+  tab.resize(375, 667)
+  tab.visit("/")
+  play(tab, "mocha")
+  tab.click("Almanac")
+  expect shown(tab, ".streaks dd") == "59|59"
+  expect tab.texts(css(".row-link"))[..2] == ["Island of 2027-03-01", "Island of 2027-02-28"]
+  for step in ["opened", "refused", "scrolled"] {
+    if step == "refused" { tab.click("Go") }
+    if step == "scrolled" {
+      for _ in 0..3 { tab.scroll_by(css(".islands"), 0.0, 200_000.0) }
+    }
+
+    for target in ["Go to a date or a number", "Go", "Back to the lake", css("dialog")] {
+      box = tab.bounding_box(target)
+      expect box.x >= 0.0 and box.x + box.width <= 375.0
+      expect box.y >= 0.0 and box.y + box.height <= 667.0
+    }
+
+    expect not tab.overflows_horizontally(css("html, dialog, .islands"))
+  }
+
+  tab.click("Drifting island 99999")
+  expect layers_of(tab) == "ATRIA TRUER CABLE" and shown(tab, ".scores dd") == "30|30|1"
 }
