@@ -2,7 +2,7 @@
 // That's written from README.md, and must share no code with rules/, or a slip would be in both.
 import random
 import test_tabs { BrowserTab, css, open_tab, wait }
-import ./helpers { choose, layers_of, play, shown, spell }
+import ./helpers { choose, go_to, layers_of, play, read_almanac, shown, spell }
 
 with test_tabs
 
@@ -285,4 +285,189 @@ test "the page agrees with a plain version, through three games played from two 
     player.begin(tabs[0])
     expect_game(tabs[1], player)
   }
+}
+
+// The rest is a plain version of tries, feathers and the almanac. Days are days of March 2027.
+
+data Attempt { words: List<Text> = [], hinted: List<Int> = [] }
+
+// `number` is the day of a daily island.
+data Kept {
+  is_daily: Bool,
+  number: Int,
+  opening: Model,
+  tries: List<Attempt>,
+  has_feather: Bool = false,
+}
+
+fn Kept.title(self) -> Text {
+  if @is_daily { "Island of 2027-03-{@number.zero_pad(2)}" } else { "Drifting island {@number}" }
+}
+
+fn Kept.latest(self) -> Attempt { @tries[@tries.size - 1] }
+
+fn Kept.after(self, attempt: Attempt) -> Model {
+  var island = copy @opening
+  for word in attempt.words { island = island.after(word) }
+  island
+}
+
+fn Kept.score(self, attempt: Attempt) -> Int {
+  attempt.words.size - (if @after(attempt).is_flooded() { 1 } else { 0 })
+}
+
+fn Kept.can_earn(self, today: Int) -> Bool {
+  is_first_today = @is_daily and @number == today and @tries.size == 1
+  is_first_today and not @after(@latest()).is_flooded() and @latest().words.size < 10
+}
+
+fn Kept.row(self) -> Text {
+  first = @tries[0]
+  left = if @tries.size > 1 { "given up" } else { "afloat" }
+  fate = if @after(first).is_flooded() { "flooded" } else { left }
+  var row = "{@title()} {@score(first).with_noun("week", "weeks")} dry, "
+  row += "{first.hinted.size.with_noun("hint", "hints")}, {fate}"
+  most = @tries.map(attempt => @score(attempt)).max() else 0
+  if @tries.size > 1 {
+    row += " {@tries.size} tries, {most.with_noun("week", "weeks")} at most"
+  }
+
+  if @has_feather { row += " *" }
+  row
+}
+
+// `at` has the island of each tab, and `last` that of today's newest deed, by position in `kept`.
+data Traveler {
+  today: Int = 1,
+  kept: List<Kept> = [],
+  at: List<Int> = [0, 0],
+  last: Int? = none,
+  best: Int = 0,
+  best_unaided: Int = 0,
+}
+
+// An island's opening is taken from the tab, the first time that it's seen.
+fn Traveler.arrive(edit self, tab: BrowserTab, which: Int, is_daily: Bool, number: Int) {
+  found = @kept.find_where(island => island.is_daily == is_daily and island.number == number)
+  @at[which] = found else @kept.size
+  if found is none {
+    @kept.push(Kept { is_daily, number, opening: opening_of(tab), tries: [Attempt {}] })
+  }
+}
+
+// A careful word is the best of a handful, so that first tries often reach ten weeks.
+fn Traveler.lay(edit self, tab: BrowserTab, which: Int, is_careful: Bool, edit rng: random.Rng) {
+  edit island = @kept[@at[which]]
+  now = island.after(island.latest())
+  if now.is_flooded() { return }
+  handful = rng.sample(now.unused(), if is_careful { 100 } else { 1 })
+  word = handful.max_by(word => now.after(word).floor.sum(level => -(8 - level).pow(2))) else return
+  play(tab, word)
+  could_earn = island.can_earn(@today)
+  island.tries[island.tries.size - 1].words.push(word)
+  score = island.score(island.latest())
+  if could_earn and score == 10 { island.has_feather = true }
+  @best = max(@best, score)
+  if island.tries.all(attempt => attempt.hinted.is_empty()) {
+    @best_unaided = max(@best_unaided, score)
+  }
+
+  @last = @at[which]
+}
+
+fn Traveler.step(edit self, tab: BrowserTab, which: Int, edit rng: random.Rng) {
+  island = copy @kept[@at[which]]
+  match rng.below(10) {
+    0 => {
+      tab.reload()
+      if @last is some(last) { @at[which] = last } else { @arrive(tab, which, true, @today) }
+    }
+    1 => if not island.after(island.latest()).is_flooded() {
+      tab.click("Hint")
+      tab.press("escape")
+      edit hinted = @kept[@at[which]].tries[island.tries.size - 1].hinted
+      if not hinted.has(island.latest().words.size) { hinted.push(island.latest().words.size) }
+      @last = @at[which]
+    }
+    2 => if not island.latest().words.is_empty() {
+      choose(tab, "Start again")
+      @kept[@at[which]].tries.push(Attempt {})
+      @last = @at[which]
+    }
+    3 => {
+      is_daily = rng.chance(0.5)
+      number = if is_daily { 1 + rng.below(@today) } else { [7, 42][rng.below(2)] }
+      go_to(tab, if is_daily { "2027-03-{number.zero_pad(2)}" } else { "{number}" })
+      @arrive(tab, which, is_daily, number)
+      @last = @at[which]
+    }
+    4 | 5 => {
+      choose(tab, "Today's island")
+      @arrive(tab, which, true, @today)
+      @last = @at[which]
+    }
+    6 => for _ in 0..4 { @lay(tab, which, false, edit rng) }
+    else => for _ in 0..5 { @lay(tab, which, true, edit rng) }
+  }
+}
+
+fn Traveler.expect_page(self, tab: BrowserTab, which: Int) {
+  island = @kept[@at[which]]
+  tries = island.tries.size
+  expect shown(tab, "hgroup p") == island.title() + (if tries > 1 { ", try {tries}" } else { "" })
+  expect_island(tab, island.after(island.latest()))
+  expect shown(tab, ".scores dd") == "{island.score(island.latest())}|{@best}|{@best_unaided}"
+  expect shown(tab, ".feather-note")
+    == if island.can_earn(@today) {
+      "Feather in {(10 - island.latest().words.size).with_noun("more week", "more weeks")}"
+    } else if island.has_feather {
+      "Feather earned"
+    } else {
+      ""
+    }
+}
+
+fn Traveler.almanac(self) -> List<Text> {
+  // runs[day] is the streak that ends on that day.
+  var runs: List<Int> = [0]
+  for day in 1..=@today {
+    has_feather = @kept.any(island => island.has_feather and island.number == day)
+    runs.push(if has_feather { runs[day - 1] + 1 } else { 0 })
+  }
+
+  played = @kept.filter(island => not island.tries[0].words.is_empty())
+  daily = played.filter(island => island.is_daily).sorted_by(island => -island.number)
+  drifting = played.filter(island => not island.is_daily).sorted_by(island => island.number)
+  streak = if runs[@today] > 0 { runs[@today] } else { runs[@today - 1] }
+  ["{streak}|{runs.max() else 0}"] + (daily + drifting).map(island => island.row())
+}
+
+test "the almanac agrees with a plain version, through four days of play from two tabs" {
+  set_time_limit(5m)
+  var rng = random.new(each(0..4))
+  tabs = [open_tab("/"), open_tab("/")]
+  var traveler = Traveler {}
+  traveler.arrive(tabs[0], 0, true, 1)
+  for _ in 0..4 {
+    // Most days begin with a run at the feather, which the steps below may finish or spoil.
+    if rng.chance(0.8) {
+      tabs[0].reload()
+      traveler.arrive(tabs[0], 0, true, traveler.today)
+      for _ in 0..9 + rng.below(3) { traveler.lay(tabs[0], 0, true, edit rng) }
+    }
+
+    for _ in 0..10 {
+      which = rng.below(2)
+      traveler.step(tabs[which], which, edit rng)
+      for seen in 0..2 { traveler.expect_page(tabs[seen], seen) }
+    }
+
+    expect read_almanac(tabs[0]) == traveler.almanac()
+    wait(24h)
+    traveler.today += 1
+    traveler.last = none
+    expect read_almanac(tabs[1]) == traveler.almanac()
+  }
+
+  expect traveler.kept.any(island => island.has_feather)
 }
