@@ -28,7 +28,10 @@ fn message() -> Text {
   }
 
   if not session.keys.can_finish { return "No unused word starts with {session.typed}." }
-  if @is_cheering { return "Ten weeks dry! You've earned a feather. How much further can you go?" }
+  if @is_cheering {
+    return "Ten weeks dry! You've earned a feather. How much further can you go?"
+  }
+
   if session.draft.is_empty() {
     return "Lay a five-letter word. Columns that read downward as words keep the huts dry."
   }
@@ -58,7 +61,13 @@ fn show_hint() {
 pub view Controls() {
   <section class="controls" aria-label="Keyboard" on.mousedown.prevent={focus_page()}>
     <div class="messages" role="status">
-      <p class="message" class.cheer={@is_cheering} class.trouble={@would_flood or not session.keys.can_finish}>{message()}</p>
+      <p
+        class="message"
+        class.cheer={@is_cheering}
+        class.trouble={@would_flood or not session.keys.can_finish}
+      >
+        {message()}
+      </p>
       if session.is_hinted { <p class="advice">{hint_message()}</p> }
     </div>
     for row in key_rows {

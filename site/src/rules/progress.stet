@@ -16,7 +16,11 @@ pub fn Tries.count(self) -> Int { @earlier.size + 1 }
 
 pub fn Tries.all(self) -> List<Game> { @earlier + [@latest] }
 
-pub fn Tries.first(self) -> Game { @earlier.first() else @latest }
+pub fn Tries.first(self) -> Game {
+  claim result == if @earlier.is_empty() { @latest } else { @earlier[0] }
+
+  @earlier.first() else @latest
+}
 
 // Other files can't write these fields, so a score changes only by the functions here.
 pub type Progress {
@@ -44,6 +48,14 @@ pub type Progress {
   // No move changes anything of an island but the one that it leaves the player on.
   claim every pub method {
     every title: Text { @last == title or @has_same_island(old self, title) }
+  }
+  // No move changes a try that was left by starting again.
+  claim every pub method {
+    every title: Text {
+      every index, game in (old self).earlier_tries(title) {
+        @earlier_tries(title).get(index) == game
+      }
+    }
   }
 
 // The old save's `current` is read by OldSave.
@@ -155,6 +167,25 @@ spec fn Progress.goes_on_from(self, was: Progress, game: Game) -> Bool {
 
 spec fn Progress.earlier_tries(self, title: Str) -> [Game] {
   if @islands.get(title) is some(tries) { tries.earlier } else { [] }
+}
+
+// The island has a feather, and the game that earned it isn't about to be set aside for `game`.
+spec fn Progress.keeps_feather(self, game: Game) -> Bool {
+  @islands.get(game.title) is some(tries)
+    and tries.earned_feather
+    and (tries.latest == game or not tries.earlier.is_empty())
+}
+
+// Each first try that had been left or had flooded in `was` has the same words, hints and feather.
+spec fn Progress.keeps_first_tries(self, was: Progress, listed: [Word]) -> Bool {
+  every title, before in was.islands {
+    laid = before.latest.laid
+    if not before.earlier.is_empty() or (is_legal(laid, listed) and not raft_of(laid).is_dry()) {
+      @islands.get(title) is some(after)
+        and after.first() == before.first()
+        and after.earned_feather == before.earned_feather
+    }
+  }
 }
 
 // A game's hints outlast it, whether the player starts again or it's set aside as illegal.
@@ -270,6 +301,7 @@ pub fn Progress.start_again(
   claim if result {
     @islands.get(seen.title) is some(after)
       and after.latest == opening
+      and after.earned_feather == (old self).keeps_feather(before)
       and after.earlier == (old self).earlier_tries(seen.title) + [before]
       and @was_last_on(seen.title, today)
   }
@@ -280,6 +312,7 @@ pub fn Progress.start_again(
   }
 
   claim @best == old @best and @best_unaided == old @best_unaided
+  claim @keeps_first_tries(old self, listed)
 
   left = @resumed(seen, listed)
   if left.laid != seen.laid or not left.has_begun() { return false }
@@ -320,10 +353,12 @@ pub fn Progress.lay(edit self, seen: Game, word: Word, today: Date, listed: [Wor
 
   spec is_tenth_dry_week = laid.size == 13 and raft_of(laid).is_dry()
   claim if result {
-    @has_feather(seen.title, listed)
-      == ((old self).has_feather(seen.title, listed)
+    @islands[seen.title].earned_feather
+      == ((old self).keeps_feather(before)
         or (is_tenth_dry_week and (old self).is_feather_try(seen.title, today)))
   }
+
+  claim @keeps_first_tries(old self, listed)
 
   from = @resumed(seen, listed)
   if from.laid != seen.laid { return false }
@@ -362,11 +397,13 @@ pub fn Progress.note_hint(edit self, seen: Game, today: Date, listed: [Word]) {
     @islands.get(seen.title) is some(after)
       and after.latest.laid == before.laid
       and after.latest.hinted_weeks == before.hinted_weeks + [before.week()]
+      and after.earned_feather == (old self).keeps_feather(before)
       and @has_had_hint(before.title)
       and @goes_on_from(old self, before)
   }
 
   claim @best == old @best and @best_unaided == old @best_unaided
+  claim @keeps_first_tries(old self, listed)
 
   from = @resumed(seen, listed)
   if from.laid != seen.laid or from.replay(listed)?.raft.is_dry() != true { return }
