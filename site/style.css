@@ -194,6 +194,9 @@ body { margin: 0; background: var(--lake); color: var(--foam) }
 
 dialog { background: var(--lake); color: var(--foam) }
 .rules { display: grid; gap: .4rem; padding-left: 1.3rem }
+/* The button takes the focus, and would scroll the first rules out of view if it were below them. */
+.help { padding-bottom: 0 }
+.help .actions { position: sticky; bottom: 0; padding-block: .5rem 1rem; background: var(--lake) }
 h2 { font-family: var(--font-heading) }
 .ending { padding-top: 1.2rem }
 .ending h2 { margin-bottom: .4rem; font-size: 1.9rem; color: var(--reed) }

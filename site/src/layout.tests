@@ -1,6 +1,8 @@
 // What fits in the window, and whether the lines under the slots can be read.
 import test_tabs { BrowserTab, css, open_tab }
-import ./helpers { choose, good_line, layers_of, open_on, open_sample, play, spell }
+import ./helpers {
+  choose, go_to, good_line, poor_line, layers_of, open_on, open_sample, play, spell,
+}
 
 with test_tabs
 
@@ -82,6 +84,33 @@ test "the buttons are in view in every common window, beside a feather's note or
       expect not tab.overflows_horizontally(css(".feather-note"))
     }
   }
+}
+
+test "the longest ending has all of its buttons in view in every common window" {
+  set_time_limit(120s)
+  tab = open_tab("/")
+  go_to(tab, "2027-02-28")
+  play(tab, "fizzy")
+  tab.click("Hint")
+  choose(tab, "Start again")
+  play(tab, poor_line)
+  for (width, height) in windows {
+    tab.resize(width, height)
+    expect tab.bounding_box(css(".masthead")).y == 0.0
+    boxes = tab.bounding_boxes(css(".ending button"))
+    expect boxes.size == 4 and boxes.all(box => box.y + box.height <= F64(height))
+  }
+}
+
+test "How to play opens at its top on a phone, and explains feathers and tries" {
+  tab = open_sample()
+  tab.resize(360, 650)
+  tab.click("How to play")
+  expect tab.bounding_box(css("dialog h2")).y >= tab.bounding_box(css("dialog")).y
+  way_out = tab.bounding_box("Back to the lake")
+  expect way_out.y + way_out.height <= 650.0
+  expect tab.has_text(css("dialog"), "for 10 weeks, before midnight, and you earn a feather")
+  expect tab.has_text(css("dialog"), "Start again begins the island's next try")
 }
 
 // These heights were measured before the masthead had a third button.

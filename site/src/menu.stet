@@ -28,7 +28,7 @@ pub view Menu() {
 }
 
 view Help(on.close) {
-  <dialog.Dialog aria-label="The rules" on.close={on.close()}>
+  <dialog.Dialog class="help" aria-label="The rules" on.close={on.close()}>
     <h2>"Keep everyone dry"</h2>
     <ol class="rules">
       <li>
@@ -46,7 +46,7 @@ view Help(on.close) {
     <p>"Think a week ahead: an A laid on a T may sag now, but it sets up CAT, HAT and ten more."</p>
     <h3>"Feathers and tries"</h3>
     <p>
-      "Keep your first try at today's island dry for {feather_weeks} weeks, before midnight, and you earn a feather. Hints are allowed. Feathers on days in a row make a streak."
+      "Keep your first try at today's island dry for {feather_weeks} weeks, before midnight, and you earn a feather. Hints are allowed. Feathers on days in a row make a streak, which the almanac shows."
     </p>
     <p>
       "Every island keeps its game. Once you've laid a word, Start again begins the island's next try, and gives up this one if it's still afloat. Only the first try can earn a feather."
