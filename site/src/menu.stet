@@ -11,11 +11,16 @@ pub view Menu() {
   var shows_almanac = false
   var is_choosing = false
 
+  fn open_almanac() {
+    _ = session.check_date()
+    @shows_almanac = true
+  }
+
   <div class="tools">
     <button aria-label="How to play" on.click={@shows_help = true}>
       <Icon name={icons.book_open}/><span class="wide-only">"How to play"</span>
     </button>
-    <button aria-label="Almanac" on.click={@shows_almanac = true}>
+    <button aria-label="Almanac" on.click={open_almanac()}>
       <Icon name={icons.calendar_days}/><span class="wide-only">"Almanac"</span>
     </button>
     <button aria-label="New island" on.click={@is_choosing = true}>
@@ -58,6 +63,11 @@ view Help(on.close) {
 }
 
 view NewIsland(on.close) {
+  fn choose(move: fn()) {
+    move()
+    on.close()
+  }
+
   <dialog.Dialog aria-label="Choose an island" on.close={on.close()}>
     <h2>"Leave this island?"</h2>
     <p>"Its game will be here when you come back. Today's island is the same for everyone."</p>
@@ -68,30 +78,10 @@ view NewIsland(on.close) {
     <div class="actions">
       <button on.click={on.close()}>"Stay here"</button>
       if session.playing.has_begun() {
-        <button
-          on.click={
-            session.start_again()
-            on.close()
-          }
-        >
-          "Start again"
-        </button>
+        <button on.click={choose(() => session.start_again())}>"Start again"</button>
       }
-      <button
-        on.click={
-          session.go_to_todays()
-          on.close()
-        }
-      >
-        "Today's island"
-      </button>
-      <button
-        class="primary"
-        on.click={
-          session.go_to_random()
-          on.close()
-        }
-      >
+      <button on.click={choose(() => session.go_to_todays())}>"Today's island"</button>
+      <button class="primary" on.click={choose(() => session.go_to_random())}>
         "A random island"
       </button>
     </div>

@@ -62,7 +62,7 @@ fn date_now() -> Date {
   locale.local_date(now) else time.date(now)
 }
 
-// Each move reads the clock too, since a timer is late on a device that has slept.
+// Each move and the almanac read the clock too, since a timer is late on a device that has slept.
 pub fn check_date() -> Date {
   @today = date_now()
   @today
