@@ -12,6 +12,14 @@ Type or tap a word, see what it would do, and press Enter. Backspace erases, and
 
 It's written in Stet, whose pages are experimental. The rules are in site/src/rules/, the state is in site/src/session.stet, and the other files there are views.
 
+## Open questions
+
+The ticket leaves these open, and this is what the page does for now.
+
+1. **How long does an old save open on its game?** For the rest of the day on which it's first loaded, as if you had chosen that island. The next day loads today's.
+2. **What of a tab that's still running the page from before the almanac?** It plays on in the old save, which is no longer read once the almanac has begun, so those moves aren't carried over. Sharing one save would let that tab wipe out the almanac.
+3. **What if the illegal game is one of several tries?** It keeps its number. If it's the latest, that try begins afresh. If it's the first, its row says "set aside" and its feather goes, and no later try takes its place.
+
 ## Coming back
 
 - **Every island keeps its game.** However you reach one, its latest try goes on where you left it. Each tab stays on its own island, and tabs that are on the same one share its game.
@@ -19,7 +27,7 @@ It's written in Stet, whose pages are experimental. The rules are in site/src/ru
 - **Feathers.** A daily island earns one when its first try reaches 10 weeks dry, if the tenth word is laid on the island's own date, by your clock. Hints are allowed. The streak is the run of dates with feathers that ends today or, if today has none, yesterday.
 - **The almanac** has the streak, the longest streak, and a row for each island where you've laid a word: daily ones first, newest first, and then drifting ones, lowest first. Its field goes to a date from 2027-01-01 to today, or a number from 1 to 99999.
 - **A new day.** The page loads on today's island, unless you've laid a word, asked for a hint, started again or chosen an island today. Then it loads on the island where you last did one of those, in any tab. An open page stays put at midnight.
-- **A save from before the almanac** opens on its game, which becomes that island's first try, with no feather for weeks that it already has.
+- **A save from before the almanac** opens on its game, which becomes that island's first try, with no feather if it already has ten weeks.
 - **A kept game that isn't legal** is set aside alone, and its hints still count against its island.
 
 These must always hold:
@@ -52,12 +60,24 @@ Help:
 
 Saving and scores:
 
-- A saved game is resumed just when it's legal: it has three or more words, all listed, none twice, and none after a flood. Its island is the one that those words make.
+- An island's latest try is resumed just when it's legal: it has three or more words, all listed, none twice, and none after a flood. Its island is the one that those words make.
 - The logbook has a row for each word that the player laid, with the island as that word left it. Its last row is the present island, and its dry rows are the score. The copied result is made from the same rows.
-- Laying a word raises "Best" to the game's score, if that's higher. It does the same for "Best unaided" just when the island has had no hint, in this game or an earlier one. A hint or a new island changes neither.
-- Asking for a hint marks its island, and no move forgets that, even if the game is set aside as illegal. An island is marked as having had hints on an earlier try just if it had had one when the saved game began.
+- Laying a word raises "Best" to the game's score, if that's higher. It does the same for "Best unaided" just when the island has had no hint, in this game or an earlier one. A hint, another island or starting again changes neither.
+- Asking for a hint marks its island, and no move forgets that, even if the game is set aside as illegal. An island is marked as having had hints on an earlier try just if it had had one when its latest try began.
 - A word or a hint keeps all of the game's earlier words and hints.
-- If the saved game's words are no longer those that the player saw, as when another tab has just moved, then a word, a hint or a new island does nothing. Such a press of Hint isn't counted.
+- If the saved game's words are no longer those that the player saw, as when another tab has just moved, then a word, a hint or starting again does nothing. Such a press of Hint isn't counted.
+- An old save's game becomes its island's first try, with no feather. Its best scores and remembered hints stay.
+
+Islands, feathers and the almanac:
+
+- Choosing an island changes no game. A word, a hint or starting again changes nothing of any other island.
+- Starting again works just when the try has a word. It keeps that try, and no move changes a try that was left so.
+- Once a first try has been given up, or has flooded in a legal game, no move changes its words, its hints or its feather.
+- A feather is earned just by the tenth word of a first try, if that leaves everyone dry and the island is that day's. The weeks that it still needs are counted just while such a try is afloat and short of ten. A feather is lost only if its game isn't legal.
+- A word, a hint, starting again and choosing an island each note the island and the day. The island to load is the noted one if that day is today, and otherwise today's.
+- An island has a row just when a word was laid in one of its legal games. The row has the first try's weeks, hints and fate, the number of tries, and the most weeks in any legal one. A feather that it shows was earned on that island, and has that island's date.
+- Given the rows, the streak is exactly the run of their feathers that ends today, or else yesterday, and the longest streak is exactly their longest run.
+- The field never accepts a date before 2027-01-01 or after today, or a number outside 1 to 99999.
 
 Openings:
 
@@ -67,10 +87,11 @@ Openings:
 ### Where the proofs stop
 
 - They're about the functions in site/src/rules/, for any word list, and for calls that return. They don't say that nothing panics, or that the search for an opening ends.
-- It's proved that the page gives the whole built-in list to openings, each move, the keys, the counts and the hint. That relies on Stet's experimental model of a page. Nothing else is proved of session.stet or the views.
-- They start from a save that could be read. One that can't be, as after an edit by hand, is set aside along with its best scores and its hints.
+- It's proved that the page gives the whole built-in list to openings, each move, the almanac, the keys, the counts and the hint. That relies on Stet's experimental model of a page. Nothing else is proved of session.stet or the views.
+- They start from a save that could be read. One that can't be, as after an edit by hand, is set aside along with its islands, best scores and hints, and the page falls back on any save from before the almanac.
+- They take today's date as it's given.
 - They take for granted which three letters count as a word, and that the counts try each letter once. The rule about days needs a list with no repeats.
-- A browser has no lock on its storage, so of two tabs that save within a few milliseconds, one may still lose its move. A browser that's killed can lose its last minute of moves, and one that can't save forgets moves and hints at a reload.
+- A browser has no lock on its storage, so of two tabs that save within a few milliseconds, one may still lose its move. A browser that's killed can lose its last minute of moves, and one that can't save forgets moves and hints at a reload. Its 5 MB of storage hold about 12,000 tries of 30 weeks.
 
 ### Checked at run time
 
@@ -82,12 +103,15 @@ Openings:
 - The three letters that count as a word are exactly those on the short list, and neither list has repeats. Every case is tried.
 - The search for an opening ends. It's tried once with each word in the middle.
 - What the page shows and does. site/src/model.tests plays 36 games from two tabs, and compares the island, keys, counts, arrows, forecast, hint, logbook, scores and copied result with a plain version that shares no code with the rules.
+- It also plays four days from two tabs, four times over, and compares the island, try, scores, feather and almanac with a plain version.
+- A title leads back to its date or number, so that a row opens the right island and shows its feather. The field accepts every number, and every date up to 2040, and gives a true reason when it refuses. The rows come in order, one to an island.
 - The page gives the built-in list to resuming and refusals too.
-- Today's island goes by the player's own date, and is the same for everyone on that date. A game that has begun is kept overnight.
+- Today's island goes by the player's own date, and is the same for everyone on that date. An open page notices midnight, though after a device has slept that can take a minute, or until the next move.
 - The ending and the copied result mention an earlier try just when the island is marked so.
-- A save is read back whole, one from before islands were remembered still opens, a damaged game gives way to today's island, and play goes on if the browser can't save.
+- A save is read back whole, one from before islands were remembered still opens, an old save's damaged game gives way to today's island, a kept game that can't be read is set aside alone, and play goes on if the browser can't save.
 - Enter lays a typed or clicked word, whichever buttons came before, and holding it down lays no more than one press would. The keyboard's buttons don't scroll the page.
 - In twelve common windows, from 360 by 650 to 1920 by 950, Hint, Clear and "Lay the reeds" are in view without scrolling, and the lines under the slots are at least 11 pixels in size and clear of each other. That's in Chromium. A shorter window, such as a phone's held sideways, scrolls.
+- With 1,000 islands of 30 weeks, at 375 by 667, the almanac's field and its way out stay in view, and nothing overflows sideways. The speed at that size was only measured by hand, in Chromium: the page loads and the almanac opens in under 0.1 s each, and a word is laid in under 0.05 s.
 - A hint is counted once for each week in which it's asked for, even if there's no word to name.
 - Among the words that the rules allow it, the hint prefers one that leaves the island in better shape. That has one example.
 
@@ -97,4 +121,4 @@ The lists were written for this game, and have 4,296 five-letter words and 623 t
 
 ## Stet's parts
 
-The page uses the starter's look, icons, dialog and toasts. It leaves out shortcuts, since its keys spell a word and aren't commands; combobox, since a list of words would give the puzzle away; tooltips, which would cover neighboring keys; and data_table, since the logbook is a picture of the layers, with nothing to sort.
+The page uses the starter's look, icons, dialog and toasts, and data_table for the almanac. It leaves out shortcuts, since its keys spell a word and aren't commands; combobox, since a list of words would give the puzzle away; tooltips, which would cover neighboring keys; data_table for the logbook, which is a picture of the layers, with nothing to sort; and a toast for the feather, which would cover a phone's buttons while play goes on.
