@@ -12,13 +12,22 @@ Type or tap a word, see what it would do, and press Enter. Backspace erases, and
 
 It's written in Stet, whose pages are experimental. The rules are in site/src/rules/, the state is in site/src/session.stet, and the other files there are views.
 
-## Open questions
+## Open question
 
-The ticket leaves these open, and this is what the page does for now.
+**Should Hint finish your word even when that's worse advice?** The ticket has it finish any word that lifts a column. But SPEC.md says that a hint always supports the most endangered column if a word can, and a hint has never flooded a hut that could be saved. The ticket names neither rule, so both stand, and where they clash with it Hint acts as though nothing were typed. On 2027-03-01, EXC gets NACHO: EXCEL would lift column 3 but not column 1, and its line would say, untruly, that no unused word lifts column 1.
 
-1. **How long does an old save open on its game?** For the rest of the day on which it's first loaded, as if you had chosen that island. The next day loads today's.
-2. **What of a tab that's still running the page from before the almanac?** It plays on in the old save, which is no longer read once the almanac has begun, so those moves aren't carried over. Sharing one save would let that tab wipe out the almanac.
-3. **What if the illegal game is one of several tries?** It keeps its number. If it's the latest, that try begins afresh. If it's the first, its row says "set aside" and its feather goes, and no later try takes its place.
+## Hints
+
+- **Hint finishes your word.** With one to four letters typed, it chooses among the unused words that begin with them, as it otherwise does among all, and fills the slots. With none or five, it chooses among all.
+- **It acts as though nothing were typed** if none of those words lifts a column, or if finishing yours would break one of the first two rules below. If it has no word to name at all, your letters stay.
+- **Its line** names the same word until you press Hint again or the week ends, whatever you type. It's kept with the game, so it outlasts a reload or a visit to another island, and tabs on one island share it. A save from before Hint could finish a word shows the line that it did.
+
+These must always hold:
+
+- A hint names an unused word that lifts the most endangered column, if there is one.
+- A hint floods a hut only if every unused word would.
+- Hint never lays a word, or changes a layer, a buoyancy or a hut.
+- A hint that finishes your word counts like any other. It ends the island's unaided run, and a week counts one hint at most.
 
 ## Coming back
 
@@ -27,8 +36,9 @@ The ticket leaves these open, and this is what the page does for now.
 - **Feathers.** A daily island earns one when its first try reaches 10 weeks dry, if the tenth word is laid on the island's own date, by your clock. Hints are allowed. The streak is the run of dates with feathers that ends today or, if today has none, yesterday.
 - **The almanac** has the streak, the longest streak, and a row for each island where you've laid a word: daily ones first, newest first, and then drifting ones, lowest first. Its field goes to a date from 2027-01-01 to today, or a number from 1 to 99999.
 - **A new day.** The page loads on today's island, unless you've laid a word, asked for a hint, started again or chosen an island today. Then it loads on the island where you last did one of those, in any tab. An open page stays put at midnight.
-- **A save from before the almanac** opens on its game, which becomes that island's first try, with no feather if it already has ten weeks.
-- **A kept game that isn't legal** is set aside alone, and its hints still count against its island.
+- **A save from before the almanac** opens on its game, which becomes that island's first try, with no feather if it already has ten weeks. It opens there for the rest of the day on which it's first loaded, as if you had chosen that island, and the next day loads today's.
+- **A tab that's still running the page from before the almanac** plays on in the old save, so that it can't wipe out the almanac. That save is no longer read once the almanac has begun, and those moves aren't carried over.
+- **A kept game that isn't legal** is set aside alone, and its hints still count against its island. It keeps its number among the tries. If it's the latest, that try begins afresh. If it's the first of several, its row says "set aside" and its feather goes, and no later try takes its place.
 
 These must always hold:
 
