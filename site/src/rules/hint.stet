@@ -1,7 +1,7 @@
 // Which column is in most danger, and which words would help a column.
 import ./floor { Column, columns, full_buoyancy, sag }
 import ./island { Island, Raft }
-import ./words { Word, letters }
+import ./words { Word, letters, word_size }
 
 pub data Hint { word: Word, column: Column }
 
@@ -55,6 +55,21 @@ pub fn word_count(island: Island, column: Column, choices: [Word]) -> Int {
     island.raft.upright(column).under(letter).is_word()
       and choices.any(word => word[column] == letter and not island.used.has(word))
   })
+}
+
+// The hint for a player who has `typed` these letters. It finishes their word, unless that would
+// pass over the most endangered column, or flood a hut, when another word wouldn't.
+pub fn advise(island: Island, typed: Str, listed: [Word]) -> Hint? {
+  usual = try find(island, listed)
+  if typed.is_empty() or typed.size >= word_size { return usual }
+  finished = find(island, listed.filter(word => word.starts_with(typed))) else return usual
+  first = most_endangered(island.raft)
+  if usual.column == first and finished.column != first { return usual }
+  if island.raft.after(usual.word).is_dry() and not island.raft.after(finished.word).is_dry() {
+    return usual
+  }
+
+  finished
 }
 
 // Names a word of `choices` for the most endangered column. If that has none, it goes on to the

@@ -60,3 +60,37 @@ fn lifts(take island: Island, word: Word, column: Column) -> Bool {
   island.lay(word, listed) catch _ { return false }
   island.raft.upright(column).is_word()
 }
+
+// The island of 2027-03-01, after these words.
+fn first_of_march(line: Str) -> Island {
+  var island = Island.start(["OVOID", "RASPS", "BLEAK"]) else panic("a repeated layer")
+  for word in line.words() { island.lay(Word(word), listed) }
+  island
+}
+
+test "one to four letters are finished, but none or five aren't" {
+  island = first_of_march("")
+  expect advise(island, each("FL", "FLO", "FLOR"), listed) == Hint { word: "FLORA", column: 0 }
+  expect advise(island, "F", listed)?.word.starts_with("F") == true
+  expect advise(island, each("", "FLORA", "QX"), listed) == Hint { word: "NACHO", column: 0 }
+}
+
+test "a word isn't finished if it passes over a worst column that another word lifts" {
+  island = first_of_march("")
+  expect find(island, ["EXCEL"]) == Hint { word: "EXCEL", column: 2 }
+  expect advise(island, "EXC", listed) == Hint { word: "NACHO", column: 0 }
+}
+
+test "if no word lifts the worst column, a word is finished for any other" {
+  island = first_of_march("FLOOD")
+  expect advise(island, "", listed) == Hint { word: "GECKO", column: 2 }
+  expect advise(island, "TIAR", listed) == Hint { word: "TIARA", column: 4 }
+}
+
+test "a word that floods a hut is finished only if every word would flood one" {
+  // Columns 1 and 3 are both critical. ABHOR lifts the two, and ABACK and ACRID only the first.
+  island = first_of_march("WIPER DROOL WROTE HASTE SPINS")
+  expect advise(island, "ABA", ["ABACK", "ABHOR"]) == Hint { word: "ABHOR", column: 0 }
+  expect advise(island, "ACR", ["ABACK", "ACRID"]) == Hint { word: "ACRID", column: 0 }
+  expect advise(island, "ABA", ["ABACK", "ACRID"]) == Hint { word: "ABACK", column: 0 }
+}
