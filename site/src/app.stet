@@ -19,10 +19,10 @@ claim before Progress.has_feather(_, _, given) { given == listed }
 claim before Progress.opening_of(_, _, given) { given == listed }
 claim before Progress.start_again(_, _, _, _, given) { given == listed }
 claim before Progress.lay(_, _, _, _, given) { given == listed }
-claim before Progress.note_hint(_, _, _, given) { given == listed }
+claim before Progress.note_hint(_, _, _, _, given) { given == listed }
 claim before almanac.rows(_, given) { given == listed }
 claim before Keys.new(_, _, given) { given == listed }
-claim before hint.find(_, given) { given == listed }
+claim before hint.advise(_, _, given) { given == listed }
 claim before hint.word_count(_, _, given) { given == listed }
 
 fn press(event: KeyEvent) {

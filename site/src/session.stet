@@ -52,7 +52,12 @@ pub live forecast: Raft? = if @finished is some(word) and @refusal is none {
 }
 
 pub live is_hinted = @playing.is_hinted()
-pub live advice: Hint? = if @is_hinted { hint.find(@home, listed) } else { none }
+
+pub live advice: Hint? = if @is_hinted {
+  hint.advise(@home, @playing.hint_letters else "", listed)
+} else {
+  none
+}
 
 pub live keys = Keys(@home, @typed, listed)
 pub live word_counts: List<Int> = columns.map(column => hint.word_count(@home, column, listed))
@@ -137,8 +142,8 @@ pub fn lay() {
 }
 
 pub fn ask_for_hint() {
-  (seen, day) = (@playing, check_date())
-  @saved.change(it => it.note_hint(seen, day, listed))
+  (seen, begun, day) = (@playing, @typed, check_date())
+  if not @saved.change(it => it.note_hint(seen, begun, day, listed)) { return }
   clear()
-  if @advice is some(found) { @draft = found.word.bytes.map(byte => Letter(byte)) }
+  @draft = (@advice?.word else begun).bytes.map(byte => Letter(byte))
 }

@@ -10,7 +10,14 @@ const candidates_per_layer = 250
 
 // Only the words are saved, oldest first, and the island is rebuilt by laying them again. So a
 // save can't hold an island that the rules wouldn't make.
-pub data Game { title: Text, laid: List<Word>, hinted_weeks: List<Int> = [] }
+pub data Game {
+  title: Text,
+  laid: List<Word>,
+  hinted_weeks: List<Int> = [],
+  // Any letters that were typed when Hint was last pressed this week. Its word follows from them.
+  hint_letters: Text? = none,
+}
+
 pub Game is Json
 
 pub fn Game.open(title: Str, seed: Int, listed: [Word]) -> Game {

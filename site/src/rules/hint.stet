@@ -74,7 +74,7 @@ pub fn advise(island: Island, typed: Str, listed: [Word]) -> Hint? {
 
 // Names a word of `choices` for the most endangered column. If that has none, it goes on to the
 // other columns in order of danger.
-pub fn find(island: Island, choices: [Word]) -> Hint? {
+fn find(island: Island, choices: [Word]) -> Hint? {
   spec worst = most_endangered(island.raft)
   claim if (any word in choices { is_answer(island, word, worst) }) {
     result is some(hint) and hint.column == worst

@@ -95,7 +95,7 @@ pub fn Progress.new(save: OldSave = OldSave {}) -> Progress {
 }
 
 // A save with each game as it was written, whatever its words.
-data LooseGame { laid: List<Text> = [], hinted_weeks: List<Int> = [] }
+data LooseGame { laid: List<Text> = [], hinted_weeks: List<Int> = [], hint_letters: Text? = none }
 
 data LooseTries {
   earlier: List<json.RawJson> = [],
@@ -136,7 +136,7 @@ fn read_game(title: Str, text: Str) -> Game {
   loose = json.try_decode<LooseGame>(text) else LooseGame {}
   words = loose.laid.filter_map(word => Word.of(word))
   laid: List<Word> = if words.size == loose.laid.size { words } else { [] }
-  Game { title, laid, hinted_weeks: loose.hinted_weeks }
+  Game { title, laid, hinted_weeks: loose.hinted_weeks, hint_letters: loose.hint_letters }
 }
 
 // Whether a hint has been asked for on the island with this title.
@@ -362,7 +362,7 @@ pub fn Progress.lay(edit self, seen: Game, word: Word, today: Date, listed: [Wor
 
   from = @resumed(seen, listed)
   if from.laid != seen.laid { return false }
-  next = Game { ..from, laid: from.laid + [word] }
+  next = Game { ..from, laid: from.laid + [word], hint_letters: none }
   score = next.replay(listed)?.dry_weeks else return false
   @keep(from, next)
 
@@ -381,22 +381,22 @@ pub fn Progress.lay(edit self, seen: Game, word: Word, today: Date, listed: [Wor
   true
 }
 
-// Asking again in the same week isn't counted twice. As with a word, nothing happens if the island
-// is no longer as it was `seen`, or has flooded.
-pub fn Progress.note_hint(edit self, seen: Game, today: Date, listed: [Word]) {
+// Asking again in the same week isn't counted twice, but its letters replace the last ones. As with
+// a word, nothing happens if the island is no longer as it was `seen`, or has flooded.
+pub fn Progress.note_hint(edit self, seen: Game, typed: Str, today: Date, listed: [Word]) -> Bool {
   spec before = (old self).resumed(seen, listed)
   spec is_asked =
     before.laid == seen.laid and is_legal(seen.laid, listed) and raft_of(seen.laid).is_dry()
-  spec is_new = is_asked and not before.hinted_weeks.has(before.week())
+  spec is_new = not before.hinted_weeks.has(before.week())
+  claim result == is_asked
   claim if is_asked { @was_last_on(seen.title, today) } else { identical(self, old self) }
-  claim if not is_new {
-    identical(self, Progress { ..old self, last: @last, last_day: @last_day })
-  }
 
-  claim if is_new {
+  claim if is_asked {
     @islands.get(seen.title) is some(after)
       and after.latest.laid == before.laid
-      and after.latest.hinted_weeks == before.hinted_weeks + [before.week()]
+      and after.latest.hinted_weeks
+        == if is_new { before.hinted_weeks + [before.week()] } else { before.hinted_weeks }
+      and (after.latest.hint_letters else "") == typed
       and after.earned_feather == (old self).keeps_feather(before)
       and @has_had_hint(before.title)
       and @goes_on_from(old self, before)
@@ -406,8 +406,10 @@ pub fn Progress.note_hint(edit self, seen: Game, today: Date, listed: [Word]) {
   claim @keeps_first_tries(old self, listed)
 
   from = @resumed(seen, listed)
-  if from.laid != seen.laid or from.replay(listed)?.raft.is_dry() != true { return }
+  if from.laid != seen.laid or from.replay(listed)?.raft.is_dry() != true { return false }
   @visit(seen.title, today)
-  if from.is_hinted() { return }
-  @keep(from, Game { ..from, hinted_weeks: from.hinted_weeks + [from.week()] })
+  var next = Game { ..from, hint_letters: if typed.is_empty() { none } else { typed } }
+  if not from.is_hinted() { next.hinted_weeks.push(from.week()) }
+  @keep(from, next)
+  true
 }

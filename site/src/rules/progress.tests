@@ -14,7 +14,7 @@ fn Progress.play(edit self, line: Str) {
 test "weeks after a hint don't count as unaided, and a new game keeps the records" {
   var progress = Progress()
   progress.play("CABBY")
-  progress.note_hint(progress.playing(), today, listed)
+  expect progress.note_hint(progress.playing(), "", today, listed)
   progress.play("REEDS")
   expect (progress.best, progress.best_unaided) == (2, 1)
   progress.play("FIZZY DIZZY")
@@ -24,7 +24,7 @@ test "weeks after a hint don't count as unaided, and a new game keeps the record
 
 test "a hint counts against the next game only if that has the same title" {
   var progress = Progress()
-  progress.note_hint(sample, today, listed)
+  expect progress.note_hint(sample, "", today, listed)
   progress.play("CABBY")
   expect progress.start_again(progress.playing(), sample, today, listed)
   progress.play("CABBY REEDS")
@@ -38,7 +38,7 @@ test "a flooded game takes no hint" {
   var progress = Progress()
   progress.play("FIZZY DIZZY FUZZY JAZZY TIZZY PIZZA")
   flooded = copy progress
-  progress.note_hint(progress.playing(), today, listed)
+  expect not progress.note_hint(progress.playing(), "FL", today, listed)
   expect progress == flooded
 }
 
