@@ -177,3 +177,9 @@ test "Hint in a tab that's behind keeps its letters, and the other tab's line" {
   expect layers_of(tab) == "OVOID MOCHA EGRET"
   expect slots(tab) == "FL" and shown(tab, ".advice") == line_for("HEAVE", 2)
 }
+
+test "How to play says that Hint can finish a word" {
+  tab = open_tab("/")
+  tab.click("How to play")
+  expect tab.has_text(css("dialog"), "Hint can finish a word that you've begun")
+}

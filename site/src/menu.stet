@@ -46,7 +46,7 @@ view Help(on.close) {
       <li>"The game ends when a hut stands on a column at 0."</li>
     </ol>
     <p>
-      "Green keys lift the column that you're typing over, and faded keys lead to no word. The most endangered column has a ring round its gauge, and Hint looks for a word to lift it."
+      "Green keys lift the column that you're typing over, and faded keys lead to no word. The most endangered column has a ring round its gauge, and Hint looks for a word to lift it. Hint can finish a word that you've begun, unless that would neglect this column or flood a hut."
     </p>
     <p>"Think a week ahead: an A laid on a T may sag now, but it sets up CAT, HAT and ten more."</p>
     <h3>"Feathers and tries"</h3>
