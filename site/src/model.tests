@@ -73,13 +73,39 @@ fn Model.answers(self, column: Int) -> List<Text> {
   @unused().filter(word => lifters.has(word[column]))
 }
 
+// The first column, in order of danger, that one of these words lifts, and the words that do.
+fn Model.first_lifted(self, words: [Text]) -> (Int, List<Text>)? {
+  for column in @by_danger() {
+    lifters = @lifters(column)
+    lifting = words.filter(word => lifters.has(word[column]))
+    if not lifting.is_empty() { return (column, lifting) }
+  }
+
+  none
+}
+
+// The words that Hint chooses among, with `typed` in the slots.
+fn Model.hint_choices(self, typed: Str) -> List<Text> {
+  unused = @unused()
+  if typed.size == 0 or typed.size == 5 { return unused }
+  begun = unused.filter(word => word.starts_with(typed))
+  (column, lifting) = @first_lifted(begun) else return unused
+  worst = @by_danger()[0]
+  neglects = column != worst and not @answers(worst).is_empty()
+  floods = lifting.all(word => @after(word).is_flooded())
+    and unused.any(word => not @after(word).is_flooded())
+  if neglects or floods { unused } else { begun }
+}
+
 // One game, and the records so far. `weeks` has the island as each of the player's words left it.
-// `helped_on` has the title of every island where Hint has been pressed.
+// `helped_on` has the title of every island where Hint has been pressed. `advice` is this week's
+// line.
 data Player {
   title: Text,
   now: Model,
   weeks: List<Model> = [],
   hinted: List<Int> = [],
+  advice: Text = "",
   helped_on: List<Text> = [],
   began_helped: Bool = false,
   best: Int = 0,
@@ -91,6 +117,7 @@ fn Player.score(self) -> Int { @weeks.count(week => not week.is_flooded()) }
 fn Player.lay(edit self, word: Str) {
   @now = @now.after(word)
   @weeks.push(@now)
+  @advice = ""
   @best = max(@best, @score())
   if not @helped_on.has(@title) { @best_unaided = max(@best_unaided, @score()) }
 }
@@ -101,6 +128,7 @@ fn Player.begin(edit self, tab: BrowserTab) {
   @now = opening_of(tab)
   @weeks = []
   @hinted = []
+  @advice = ""
   @began_helped = @helped_on.has(@title)
 }
 
@@ -140,6 +168,7 @@ fn expect_game(tab: BrowserTab, player: Player) {
   expect tab.count(css(".ending")) == if player.now.is_flooded() { 1 } else { 0 }
   is_advised = player.hinted.has(player.weeks.size)
   expect tab.count(css(".advice")) == if is_advised { 1 } else { 0 }
+  expect shown(tab, ".advice") == player.advice
 }
 
 // The keys and the slots, with `typed` on its way to being a word.
@@ -175,30 +204,41 @@ fn expect_forecast(tab: BrowserTab, island: Model, word: Str) {
   }
 }
 
-// Asks for a hint, and returns the word that it names.
-fn take_hint(tab: BrowserTab, edit player: Player) -> Text? {
+// Types some letters, asks for a hint, and returns the word that it names.
+fn take_hint(tab: BrowserTab, edit player: Player, typed: Str) -> Text? {
+  spell(tab, typed)
   tab.click("Hint")
   if not player.hinted.has(player.weeks.size) { player.hinted.push(player.weeks.size) }
   player.helped_on.push(player.title)
   island = player.now
   worst = island.by_danger()[0]
-  column = island.by_danger().first_where(other => not island.answers(other).is_empty()) else {
-    expect shown(tab, ".advice") == "No unused word can lift any column this week."
+  word = tab.texts(css(".typed .bundle text")).join("")
+  (column, answers) = island.first_lifted(island.hint_choices(typed)) else {
+    player.advice = "No unused word can lift any column this week."
+    expect shown(tab, ".advice") == player.advice and word == typed
+    tab.press("escape")
     return none
   }
 
-  word = tab.texts(css(".typed .bundle text")).join("")
-  expect shown(tab, ".advice")
-    == if column == worst {
-      "Hint: {word} lifts column {column + 1}, the most endangered."
-    } else {
-      "No unused word lifts column {worst + 1}, but {word} lifts column {column + 1}."
-    }
+  player.advice = if column == worst {
+    "Hint: {word} lifts column {column + 1}, the most endangered."
+  } else {
+    "No unused word lifts column {worst + 1}, but {word} lifts column {column + 1}."
+  }
 
-  expect island.answers(column).has(word)
+  expect shown(tab, ".advice") == player.advice
+  expect answers.has(word)
+  expect column == worst or island.answers(worst).is_empty()
   expect not island.after(word).is_flooded()
     or island.unused().all(other => island.after(other).is_flooded())
   word
+}
+
+// Half are the start of a word for the most endangered column, since few others are finished.
+fn letters_for_hint(island: Model, edit rng: random.Rng) -> Text {
+  helpful = island.answers(island.by_danger()[0])
+  words = if helpful.is_empty() or rng.chance(0.5) { long_words } else { helpful }
+  words[rng.below(words.size)][..rng.below(6)]
 }
 
 fn expect_ending(tab: BrowserTab, player: Player) {
@@ -222,7 +262,7 @@ fn expect_ending(tab: BrowserTab, player: Player) {
 
 // Most moves are careless words, so that games reach their floods.
 fn take_turn(tab: BrowserTab, edit player: Player, edit rng: random.Rng) {
-  match rng.below(12) {
+  match rng.below(13) {
     0 => tab.reload()
     1 => {
       word = player.now.words[rng.below(player.now.words.size)]
@@ -235,7 +275,8 @@ fn take_turn(tab: BrowserTab, edit player: Player, edit rng: random.Rng) {
       expect tab.is_disabled("Lay the reeds") and tab.count(css(".heading")) == 0
       tab.press("escape")
     }
-    2 | 3 => if take_hint(tab, edit player) is some(word) {
+    2 | 3 | 4 => if take_hint(tab, edit player, letters_for_hint(player.now, edit rng))
+        is some(word) {
       expect_forecast(tab, player.now, word)
       if rng.chance(0.5) {
         tab.click("Lay the reeds")
