@@ -20,7 +20,7 @@ It's written in Stet, whose pages are experimental. The rules are in site/src/ru
 
 - **Hint finishes your word.** With one to four letters typed, it chooses among the unused words that begin with them, as it otherwise does among all, and fills the slots. With none or five, it chooses among all.
 - **It acts as though nothing were typed** if none of those words lifts a column, or if finishing yours would break one of the first two rules below. If it has no word to name at all, your letters stay.
-- **Its line** names the same word until you press Hint again or the week ends, whatever you type. It's kept with the game, so it outlasts a reload or a visit to another island, and tabs on one island share it. A save from before Hint could finish a word shows the line that it did.
+- **Its line** names the same word until you press Hint again or the week ends, whatever you type. It's kept with the game, so it outlasts a reload or a visit to another island, and tabs on one island share it. A save from before Hint could finish a word shows the line that it did. If a tab that's still running that older page saves a move, each line goes back to the word for nothing typed.
 
 These must always hold:
 
@@ -63,8 +63,10 @@ Help:
 
 - A column is critical if it's at 1 or 0, with a hut on it or beside it. A word keeps everyone dry just when it lifts every critical column.
 - The most endangered column is the lowest critical one, or else the lowest of all. In a tie, it's one with a hut, and then the leftmost.
-- If any unused word would lift that column, the hint names one. Otherwise it names one for a column that's in as much danger as any that can be lifted, and there's no hint only if none can be.
-- A hint floods a hut only if every unused word would.
+- Whatever is typed, the hint is an unused word that lifts the column that it names. That's the most endangered one if any unused word would lift it, and there's no hint only if no column can be lifted.
+- Whatever is typed, a hint floods a hut only if every unused word would.
+- The hint finishes one to four typed letters whenever an unused word that begins with them lifts a column and keeps those two rules. It's then chosen among the words that begin so, in the same way as among all. Otherwise it's the hint for nothing typed.
+- Its column is in as much danger as any that the words it was chosen among can lift.
 - The count under a blank slot is of the three-letter words that some unused word would make in that column, whatever is typed in the other slots. So it's 0 just when no unused word can lift the column.
 - A key fades just when it leads to no unused word. Any other key is green just when it lifts the column that's being typed over.
 
@@ -75,6 +77,7 @@ Saving and scores:
 - Laying a word raises "Best" to the game's score, if that's higher. It does the same for "Best unaided" just when the island has had no hint, in this game or an earlier one. A hint, another island or starting again changes neither.
 - Asking for a hint marks its island, and no move forgets that, even if the game is set aside as illegal. An island is marked as having had hints on an earlier try just if it had had one when its latest try began.
 - A word or a hint keeps all of the game's earlier words and hints.
+- A hint adds no word to the game, and so changes no layer, buoyancy or hut. Whatever is typed, it's counted just if it's the week's first, even with no word to name, and its letters are kept with the game in place of the last press's.
 - If the saved game's words are no longer those that the player saw, as when another tab has just moved, then a word, a hint or starting again does nothing. Such a press of Hint isn't counted.
 - An old save's game becomes its island's first try, with no feather. Its best scores and remembered hints stay.
 
@@ -112,7 +115,7 @@ Openings:
 
 - The three letters that count as a word are exactly those on the short list, and neither list has repeats. Every case is tried.
 - The search for an opening ends. It's tried once with each word in the middle.
-- What the page shows and does. site/src/model.tests plays 36 games from two tabs, and compares the island, keys, counts, arrows, forecast, hint, logbook, scores and copied result with a plain version that shares no code with the rules.
+- What the page shows and does. site/src/model.tests plays 36 games from two tabs, and compares the island, keys, counts, arrows, forecast, hint (with up to five letters typed), logbook, scores and copied result with a plain version that shares no code with the rules.
 - It also plays four days from two tabs, four times over, and compares the island, try, scores, feather and almanac with a plain version.
 - A title leads back to its date or number, so that a row opens the right island and shows its feather. The field accepts every number, and every date up to 2040, and gives a true reason when it refuses. The rows come in order, one to an island.
 - The page gives the built-in list to resuming and refusals too.
@@ -122,7 +125,7 @@ Openings:
 - Enter lays a typed or clicked word, whichever buttons came before, and holding it down lays no more than one press would. The keyboard's buttons don't scroll the page.
 - In twelve common windows, from 360 by 650 to 1920 by 950, Hint, Clear and "Lay the reeds" are in view without scrolling, and the lines under the slots are at least 11 pixels in size and clear of each other. That's in Chromium. A shorter window, such as a phone's held sideways, scrolls.
 - With 1,000 islands of 30 weeks, at 375 by 667, the almanac's field and its way out stay in view, and nothing overflows sideways. The speed at that size was only measured by hand, in Chromium: the page loads and the almanac opens in under 0.1 s each, and a word is laid in under 0.05 s.
-- A hint is counted once for each week in which it's asked for, even if there's no word to name.
+- Hint is given the typed letters, and fills the slots without laying the word, or leaves them if it has none. Its line follows the kept letters, and so outlasts typing, a reload and another island.
 - Among the words that the rules allow it, the hint prefers one that leaves the island in better shape. That has one example.
 
 ## The word lists

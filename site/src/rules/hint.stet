@@ -57,9 +57,44 @@ pub fn word_count(island: Island, column: Column, choices: [Word]) -> Int {
   })
 }
 
+// `word` lifts the most endangered column if any unused word would, and floods a hut only if every
+// unused word would.
+spec fn is_sound(island: Island, word: Word, listed: [Word]) -> Bool {
+  worst = most_endangered(island.raft)
+  (is_answer(island, word, worst) or not any other in listed { is_answer(island, other, worst) })
+    and (island.raft.after(word).is_dry() or every other in listed {
+      island.used.has(other) or not island.raft.after(other).is_dry()
+    })
+}
+
 // The hint for a player who has `typed` these letters. It finishes their word, unless that would
 // pass over the most endangered column, or flood a hut, when another word wouldn't.
 pub fn advise(island: Island, typed: Str, listed: [Word]) -> Hint? {
+  spec begun = listed.filter(word => word.starts_with(typed))
+  spec can_finish = 1 <= typed.size <= 4 and any word in begun {
+    is_sound(island, word, listed) and any column: Column { is_answer(island, word, column) }
+  }
+
+  claim result == if can_finish { find(island, begun) } else { find(island, listed) }
+  claim if can_finish { result is some(hint) and hint.word.starts_with(typed) }
+
+  // No letters cost the player a hint, or get them one that neglects a column or a hut.
+  claim (result is none) == not any column: Column {
+    any word in listed { is_answer(island, word, column) }
+  }
+
+  claim if result is some(hint) {
+    listed.has(hint.word)
+      and is_answer(island, hint.word, hint.column)
+      and is_sound(island, hint.word, listed)
+  }
+
+  // The line says that no word lifts the most endangered column only if that's so.
+  spec worst = most_endangered(island.raft)
+  claim if result is some(hint) and hint.column != worst {
+    not any word in listed { is_answer(island, word, worst) }
+  }
+
   usual = try find(island, listed)
   if typed.is_empty() or typed.size >= word_size { return usual }
   finished = find(island, listed.filter(word => word.starts_with(typed))) else return usual

@@ -390,7 +390,6 @@ pub fn Progress.note_hint(edit self, seen: Game, typed: Str, today: Date, listed
   spec is_new = not before.hinted_weeks.has(before.week())
   claim result == is_asked
   claim if is_asked { @was_last_on(seen.title, today) } else { identical(self, old self) }
-
   claim if is_asked {
     @islands.get(seen.title) is some(after)
       and after.latest.laid == before.laid
@@ -402,6 +401,8 @@ pub fn Progress.note_hint(edit self, seen: Game, typed: Str, today: Date, listed
       and @goes_on_from(old self, before)
   }
 
+  // The layers, the buoyancies and the huts all come from the words.
+  claim @resumed(seen, listed).laid == before.laid
   claim @best == old @best and @best_unaided == old @best_unaided
   claim @keeps_first_tries(old self, listed)
 
