@@ -14,7 +14,7 @@ It's written in Stet, whose pages are experimental. The rules are in site/src/ru
 
 ## Open question
 
-**Should Hint finish your word even when that's worse advice?** The ticket has it finish any word that lifts a column. But SPEC.md says that a hint always supports the most endangered column if a word can, and a hint has never flooded a hut that could be saved. The ticket names neither rule, so both stand, and where they clash with it Hint acts as though nothing were typed. On 2027-03-01, EXC gets NACHO: EXCEL would lift column 3 but not column 1, and its line would say, untruly, that no unused word lifts column 1.
+**Should Hint finish your word even when that's worse advice?** The ticket has it finish any word that lifts a column. But SPEC.md says that a hint always supports the most endangered column if a word can, and a hint has never flooded a hut that could be saved. The ticket names neither rule, so both stand, and where they clash with it Hint acts as though nothing were typed. On 2027-03-01, EXC gets NACHO: EXCEL would lift column 3 but not column 1, and its line would say, untruly, that no unused word lifts column 1. When no word lifts the most endangered column, yours is finished for any column that it lifts, as the ticket asks, even if another word would lift a lower one.
 
 ## Hints
 
@@ -124,7 +124,7 @@ Openings:
 - A save is read back whole, one from before islands were remembered still opens, an old save's damaged game gives way to today's island, a kept game that can't be read is set aside alone, and play goes on if the browser can't save.
 - Enter lays a typed or clicked word, whichever buttons came before, and holding it down lays no more than one press would. The keyboard's buttons don't scroll the page.
 - In twelve common windows, from 360 by 650 to 1920 by 950, Hint, Clear and "Lay the reeds" are in view without scrolling, and the lines under the slots are at least 11 pixels in size and clear of each other. That's in Chromium. A shorter window, such as a phone's held sideways, scrolls.
-- With 1,000 islands of 30 weeks, at 375 by 667, the almanac's field and its way out stay in view, and nothing overflows sideways. The speed at that size was only measured by hand, in Chromium: the page loads and the almanac opens in under 0.1 s each, and a word is laid in under 0.05 s.
+- With 1,000 islands of 30 weeks, at 375 by 667, the almanac's field and its way out stay in view, and nothing overflows sideways. The speed at that size was only measured by hand, in Chromium: the page loads and the almanac opens in under 0.1 s each, and a word is laid or a hint given in under 0.05 s.
 - Hint is given the typed letters, and fills the slots without laying the word, or leaves them if it has none. Its line follows the kept letters, and so outlasts typing, a reload and another island.
 - Among the words that the rules allow it, the hint prefers one that leaves the island in better shape. That has one example.
 
