@@ -50,6 +50,8 @@ These must always hold:
 
 ### Proved
 
+These are proved of the rules. That the page shows and saves their answers, and copies the right result, is only tested.
+
 Playing:
 
 - Laying a word removes exactly the oldest layer, and the three layers are always the newest three words.
@@ -61,49 +63,53 @@ Playing:
 
 Help:
 
-- A column is critical if it's at 1 or 0, with a hut on it or beside it. A word keeps everyone dry just when it lifts every critical column.
+- A word lifts a column if it makes that column read as a word. A column is critical if it's at 1 or 0, with a hut on it or beside it. A word keeps everyone dry if it lifts every critical column, and otherwise floods a hut.
 - The most endangered column is the lowest critical one, or else the lowest of all. In a tie, it's one with a hut, and then the leftmost.
 - Whatever is typed, the hint is an unused word that lifts the column that it names. That's the most endangered one if any unused word would lift it, and there's no hint only if no column can be lifted.
 - Whatever is typed, a hint floods a hut only if every unused word would.
 - The hint finishes one to four typed letters whenever an unused word that begins with them lifts a column and keeps those two rules. It's then chosen among the words that begin so, in the same way as among all. Otherwise it's the hint for nothing typed.
-- Its column is in as much danger as any that the words it was chosen among can lift.
+- The hint's column is in as much danger as any that could be lifted by the words that it was chosen among.
 - The count under a blank slot is of the three-letter words that some unused word would make in that column, whatever is typed in the other slots. So it's 0 just when no unused word can lift the column.
 - A key fades just when it leads to no unused word. Any other key is green just when it lifts the column that's being typed over.
 
 Saving and scores:
 
 - An island's latest try is resumed just when it's legal: it has three or more words, all listed, none twice, and none after a flood. Its island is the one that those words make.
-- The logbook has a row for each word that the player laid, with the island as that word left it. Its last row is the present island, and its dry rows are the score. The copied result is made from the same rows.
+- The logbook has a row for each word that the player laid, with the island as that word left it. Its last row is the present island, and its dry rows are the score.
 - Laying a word raises "Best" to the game's score, if that's higher. It does the same for "Best unaided" just when the island has had no hint, in this game or an earlier one. A hint, another island or starting again changes neither.
-- Asking for a hint marks its island, and no move forgets that, even if the game is set aside as illegal. An island is marked as having had hints on an earlier try just if it had had one when its latest try began.
+- No move forgets that an island has had a hint, even if that game is set aside as illegal. A try counts as "after hints on an earlier try" just when the island's first hint came before it began.
 - A word or a hint keeps all of the game's earlier words and hints.
-- A hint adds no word to the game, and so changes no layer, buoyancy or hut. Whatever is typed, it's counted just if it's the week's first, even with no word to name, and its letters are kept with the game in place of the last press's.
-- If the saved game's words are no longer those that the player saw, as when another tab has just moved, then a word, a hint or starting again does nothing. Such a press of Hint isn't counted.
+- A hint adds no word to the game, and so changes no layer, buoyancy or hut.
+- A week's first hint is counted, whatever is typed and even with no word to name, and its later ones aren't. The game keeps the letters that were typed at the latest press.
+- If another tab has just changed the game's words, so that they aren't the ones you saw, then your word, hint or starting again does nothing. Such a press of Hint isn't counted.
 - An old save's game becomes its island's first try, with no feather. Its best scores and remembered hints stay.
 
 Islands, feathers and the almanac:
 
 - Choosing an island changes no game. A word, a hint or starting again changes nothing of any other island.
-- Starting again works just when the try has a word. It keeps that try, and no move changes a try that was left so.
+- Starting again works just when the try has a word. That try is kept, and no later move changes it.
 - Once a first try has been given up, or has flooded in a legal game, no move changes its words, its hints or its feather.
-- A feather is earned just by the tenth word of a first try, if that leaves everyone dry and the island is that day's. The weeks that it still needs are counted just while such a try is afloat and short of ten. A feather is lost only if its game isn't legal.
+- A feather is earned just when the tenth word of a first try leaves everyone dry, and is laid on the island's own date. It's lost only if its game isn't legal.
+- The countdown to a feather is ten less the weeks dry. There's one just while a first try on today's island is afloat and short of ten.
 - A word, a hint, starting again and choosing an island each note the island and the day. The island to load is the noted one if that day is today, and otherwise today's.
-- An island has a row just when a word was laid in one of its legal games. The row has the first try's weeks, hints and fate, the number of tries, and the most weeks in any legal one. A feather that it shows was earned on that island, and has that island's date.
-- Given the rows, the streak is exactly the run of their feathers that ends today, or else yesterday, and the longest streak is exactly their longest run.
+- An island has a row just when a word was laid in one of its legal games. The row has the first try's weeks and hints, and whether it's afloat, flooded or given up. It also has the number of tries, and the most weeks in any legal one.
+- A feather in a row was earned on that island, and has that island's date. That every earned feather reaches its row, and so counts toward a streak, is only tested.
+- The streak is exactly the run of days with a feather in the almanac that ends today, or else yesterday. The longest streak is exactly the longest such run.
 - The field never accepts a date before 2027-01-01 or after today, or a number outside 1 to 99999.
 
 Openings:
 
 - Every opening is three different listed words, and so is a legal game.
-- Two days have different puzzles, even once the bottom layer has rotted, if they're fewer days apart than the list has words. That's over eleven years.
+- No daily puzzle comes again for over eleven years, a day for each word in the list. Two days still differ once their bottom layers have rotted.
+- Both rules are about making an opening. That going to an island, or starting again, gives you that island's own opening is only tested.
 
 ### Where the proofs stop
 
-- They're about the functions in site/src/rules/, for any word list, and for calls that return. They don't say that nothing panics, or that the search for an opening ends.
+- They're about the functions in site/src/rules/, for any word list. They don't say that nothing panics, or that the search for an opening ends.
 - It's proved that the page gives the whole built-in list to openings, each move, the almanac, the keys, the counts and the hint. That relies on Stet's experimental model of a page. Nothing else is proved of session.stet or the views.
-- They start from a save that could be read. One that can't be, as after an edit by hand, is set aside along with its islands, best scores and hints, and the page falls back on any save from before the almanac.
+- They start from a save that has been read, and reading it is only tested. One that can't be read, as after an edit by hand, is set aside without a warning, along with its islands, best scores and hints. The page then falls back on any save from before the almanac. A single game that's too damaged to read can take its hints with it.
 - They take today's date as it's given.
-- They take for granted which three letters count as a word, and that the counts try each letter once. The rule about days needs a list with no repeats.
+- They take for granted which three letters count as a word, and that the alphabet has each letter once. The rule about daily puzzles needs a word list with no repeats.
 - A browser has no lock on its storage, so of two tabs that save within a few milliseconds, one may still lose its move. A browser that's killed can lose its last minute of moves, and one that can't save forgets moves and hints at a reload. Its 5 MB of storage hold about 12,000 tries of 30 weeks.
 
 ### Checked at run time
