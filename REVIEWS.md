@@ -34,3 +34,39 @@ README.md names the first five, so they aren't counted as bugs. Each was tried, 
 6. **A second press of Hint replaces the finished word,** as the ticket asks. So a double click on Hint with FL typed leaves NACHO, and FLORA is gone before it can be read.
 7. **Enter reopens a dialog in place of laying a word that was typed before it.** Type MOCHA, click How to play and then Back to the lake, and press Enter. The help opens again, since its button has the focus.
 8. **A badly damaged game forgets its hint,** though README.md says that a game's hints still count once it's set aside. With the number 7 in place of a word, the next word raised Best unaided. With "QQQQQ" or "x" it rightly didn't. Only an edit by hand could do this.
+
+## 2027-01-09, of 5225d27
+
+A second look at the same code, where the review above didn't go. One small bug, in a phone's layout. None was found in the rules, the scores or the saving. The bug and the eight points above weren't tried again.
+
+### What was tried
+
+On the built page, in Chromium, with its emulation standing in for phones, languages and zones:
+
+- Play by touch, with double letters and quick erasing. README.md's twelve windows with scores of one to four digits, the phones and tablets with touch too. Double clicks on buttons that vanish.
+- The focus after a flood, a dialog and a disabled button; keys that aren't A to Z; high contrast; and what a screen reader is given.
+- Eight languages, with Thai, Persian, Hebrew and Japanese calendars; clocks that change at midnight; a leap day; and a change of zone, east and west, with the page open.
+- A killed browser, storage that's blocked or is cleared by another tab, a frozen tab, and the copied result on the real clipboard.
+- An almanac of 400 islands, scrolled to its end on a laptop and a phone, and walked by Tab. Every row came, in order.
+
+And by calling the rules:
+
+- All 99,999 drifting islands and every daily one through 2038 open, with three different words. A separate solver found ten dry weeks on each of those 4,383 days, so each feather can be earned.
+- Only APRIL and TEXAS, of 420 everyday words, are missing from the list.
+
+### Bug
+
+**1. Once Best reaches 100, some phones lose Hint, Clear and "Lay the reeds" below the window.** Scrolling reaches them, and nothing saved is harmed.
+
+- Input: on 2027-03-01, with nothing saved, use a touch screen of 360 by 740. Tap Hint and then "Lay the reeds", 100 times.
+- Right answer: the three buttons stay in view. README.md says that they are in twelve common windows, and this is one of them.
+- What it did: at the 100th word the masthead's buttons wrapped onto a line of their own, and the keyboard dropped by 50 pixels. The three buttons then began 738 pixels down, so 2 of their 43 were in view. It was the same on a new island after a reload, since Best never falls.
+- At 390 by 664 with touch, 4 pixels are left in view, and at 360 by 740 with a mouse, 17. With a saved Best of 1,000, it happens at 360 by 650 too, and at 390 by 664 with a mouse. At 360 by 650 with touch, the bottom 3 pixels are cut off from the first visit.
+
+### For the owner to decide
+
+1. **A killed browser takes back a feather that it had announced,** with no warning. README.md names this gap. With the words laid two seconds apart, a kill up to 10 seconds after the tenth left 4 weeks and no feather. A kill after 70 seconds, or an ordinary quit, lost nothing. The try can be finished again, but for a feather only on the same day.
+2. **High contrast makes all the keys look alike.** With forced colors, as in Windows' contrast themes, green, plain and faded keys are drawn the same, while the line still says "Green keys make a word in column 2." Only a key's tooltip tells them apart.
+3. **A screen reader isn't given the slots.** The picture's label has the columns and the huts, but not the letters typed so far, the counts under the slots or the most endangered column.
+4. **Hints alone earn every feather, and a Best of over 1,000.** Laying each hint as it came lasted more than 100 weeks on every daily island of 2027, and about 1,300 on a typical one. Hints are allowed, but a streak of them looks like any other, and one such game puts Best out of reach.
+5. **On a phone, notices cover the buttons.** At 375 by 667, the warning that a move couldn't be saved hides the bottom row of letters and all three buttons until it's dismissed. It didn't come back for the unsaved words that followed. The notice after "Copy result" hides "Build another island" while it shows.
