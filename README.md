@@ -12,14 +12,11 @@ Type or tap a word, see what it would do, and press Enter. Backspace erases, and
 
 It's written in Stet, whose pages are experimental. The rules are in site/src/rules/, the state is in site/src/session.stet, and the other files there are views.
 
-## Open question
-
-**Should Hint finish your word even when that's worse advice?** The ticket has it finish any word that lifts a column. But SPEC.md says that a hint always supports the most endangered column if a word can, and a hint has never flooded a hut that could be saved. The ticket names neither rule, so both stand, and where they clash with it Hint acts as though nothing were typed. On 2027-03-01, EXC gets NACHO: EXCEL would lift column 3 but not column 1, and its line would say, untruly, that no unused word lifts column 1. When no word lifts the most endangered column, yours is finished for any column that it lifts, as the ticket asks, even if another word would lift a lower one.
-
 ## Hints
 
 - **Hint finishes your word.** With one to four letters typed, it chooses among the unused words that begin with them, as it otherwise does among all, and fills the slots. With none or five, it chooses among all.
-- **It acts as though nothing were typed** if none of those words lifts a column, or if finishing yours would break one of the first two rules below. If it has no word to name at all, your letters stay.
+- **The most endangered column and the huts come before your letters.** Hint acts as though nothing were typed if finishing yours would break one of the first two rules below, or if none of those words lifts a column. So on 2027-03-01, EXC gets NACHO, since EXCEL would lift column 3 but not column 1. If it has no word to name at all, your letters stay.
+- **When no word lifts the most endangered column,** yours is finished for any column that it lifts, even if another word would lift a lower one.
 - **Its line** names the same word until you press Hint again or the week ends, whatever you type. It's kept with the game, so it outlasts a reload or a visit to another island, and tabs on one island share it. A save from before Hint could finish a word shows the line that it did. If a tab that's still running that older page saves a move, each line goes back to the word for nothing typed.
 
 These must always hold:
