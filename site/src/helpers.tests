@@ -7,10 +7,20 @@ pub const poor_line = "fizzy jazzy dizzy fuzzy pizza woozy"
 pub const good_line = "mocha egret geode apron reign riser elope recap agate tamer"
 
 // Opens the page with nothing saved but this, from before there was an almanac.
-pub fn open_old_save(save: Str) -> BrowserTab {
+pub fn open_old_save(save: Str, has_touch: Bool = false) -> BrowserTab {
   tab = open_blank_tab()
+  if has_touch { tab.add_touch_screen() }
   tab.store(:local, "almanac", none)
   tab.store(:local, "reeds", save)
+  tab.visit("/")
+  tab
+}
+
+// A first visit, on a touch screen of this size.
+pub fn open_phone(width: Int, height: Int) -> BrowserTab {
+  tab = open_blank_tab()
+  tab.add_touch_screen()
+  tab.resize(width, height)
   tab.visit("/")
   tab
 }

@@ -1,7 +1,8 @@
 // What fits in the window, and whether the lines under the slots can be read.
 import test_tabs { BrowserTab, css, open_tab }
 import ./helpers {
-  choose, go_to, good_line, poor_line, layers_of, open_on, open_sample, play, spell,
+  choose, go_to, good_line, poor_line, layers_of, open_on, open_phone, open_sample, play, shown,
+  spell,
 }
 
 with test_tabs
@@ -40,6 +41,23 @@ test "the buttons are in view on a laptop and on a phone, before and after a hin
   expect_buttons_in_view(tab, width, height)
   tab.click("Hint")
   expect_buttons_in_view(tab, width, height)
+}
+
+test "a hundred hinted weeks leave a phone's buttons in view, also after a reload" {
+  set_time_limit(5m)
+  tab = open_phone(360, 740)
+  for _ in 0..100 {
+    tab.tap("Hint")
+    tab.tap("Lay the reeds")
+  }
+
+  expect layers_of(tab).ends_with("HASPS") and shown(tab, ".scores dd") == "100|100|0"
+  expect_buttons_in_view(tab, 360, 740)
+  tab.reload()
+  for (width, height) in [(360, 740), (390, 664), (360, 650)] {
+    tab.resize(width, height)
+    expect_buttons_in_view(tab, width, height)
+  }
 }
 
 test "the lines under the slots can be read on a phone, blank or typed" {
