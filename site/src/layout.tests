@@ -1,21 +1,33 @@
 // What fits in the window, and whether the lines under the slots can be read.
-import test_tabs { BrowserTab, css, open_tab }
+import json
+import test_tabs { BoundingBox, BrowserTab, css, open_tab }
+import time { Date }
 import ./helpers {
-  choose, go_to, good_line, poor_line, layers_of, open_on, open_phone, open_sample, play, shown,
-  spell,
+  choose, go_to, good_line, poor_line, layers_of, open_old_save, open_on, open_phone, open_sample,
+  play, shown, spell,
 }
+import ./rules/game { Game }
+import ./rules/hint
+import ./rules/island { Island }
+import ./rules/progress { OldSave }
+import ./rules/words { listed }
 
 with test_tabs
 
 const styles: Str = embed "../style.css"
 
+fn is_in_view(box: BoundingBox, width: Int, height: Int) -> Bool {
+  box.x >= 0.0
+    and box.y >= 0.0
+    and box.x + box.width <= F64(width)
+    and box.y + box.height <= F64(height)
+}
+
 // A click scrolls its button into view, so this also checks that the page is still at its top.
 fn expect_buttons_in_view(tab: BrowserTab, width: Int, height: Int) {
   expect tab.bounding_box(css(".masthead")).y == 0.0
   for label in ["Hint", "Clear", "Lay the reeds"] {
-    box = tab.bounding_box(label)
-    expect box.x >= 0.0 and box.x + box.width <= F64(width)
-    expect box.y + box.height <= F64(height)
+    expect is_in_view(tab.bounding_box(label), width, height)
   }
 }
 
@@ -74,34 +86,86 @@ const windows: List<(Int, Int)> = [
   (768, 950), (1024, 690), (1280, 630), (1366, 650), (1536, 730), (1920, 950),
 ]
 
-test "the buttons are in view in every common window, with the longest messages" {
+// All that's needed to play is in view and can be read, in every common window.
+fn expect_page_fits(tab: BrowserTab) {
+  for (width, height) in windows {
+    tab.resize(width, height)
+    expect tab.bounding_box(css(".masthead")).y == 0.0
+    expect not tab.overflows_horizontally(css("html, .feather-note, .scores, .scores *"))
+    expect tab.bounding_boxes(css(".below button")).all(box => is_in_view(box, width, height))
+    if tab.count(css(".ending")) == 0 { expect_readable_lines(tab) }
+
+    expect tab.bounding_boxes(css(".scores dd")).all(score => score.height >= 20.0)
+    parts = tab.bounding_boxes(css("h1, hgroup p, .feather-note, .scores div, .tools button"))
+    for index, part in parts {
+      expect is_in_view(part, width, height)
+      expect not parts[..index].any(other => other.overlaps(part))
+    }
+  }
+}
+
+test "the page fits every common window, with the longest messages" {
   set_time_limit(120s)
-  tab = open_sample()
+  sample = `{"current":{"title":"Sample","laid":["ETHER","TENSE","ABOUT"]}}`
+  tab = open_old_save(sample, has_touch: each(false, true))
 
   // The hint then has to say that it has passed over the worst column.
   play(tab, "clean")
   for step in ["", "Hint", "Clear"] {
     if step != "" { tab.click(step) }
-    for (width, height) in windows {
-      tab.resize(width, height)
-      expect_buttons_in_view(tab, width, height)
-    }
+    expect_page_fits(tab)
   }
 }
 
-test "the buttons are in view in every common window, beside a feather's note or a try's number" {
+test "the page fits every common window, beside a feather's note or a try's number" {
   set_time_limit(120s)
-  tab = open_tab("/")
+  best = each(0, 1000)
+  save = json.encode(OldSave { best, best_unaided: best })
+  tab = open_old_save(save, has_touch: each(false, true))
+  expect shown(tab, ".scores dd") == "0|{best}|{best}"
   for step in ["the countdown", "the feather", "a second try"] {
     if step == "the feather" { play(tab, good_line) }
     if step == "a second try" { choose(tab, "Start again") }
-    for (width, height) in windows {
-      tab.resize(width, height)
-      expect_buttons_in_view(tab, width, height)
-      expect not tab.overflows_horizontally(css("html"))
-      expect not tab.overflows_horizontally(css(".feather-note"))
-    }
+    expect_page_fits(tab)
   }
+}
+
+// The island of 2027-03-01, after a hint has been laid in each of these weeks.
+fn after_hints(weeks: Int) -> Island {
+  day = Date.parse("2027-03-01") else panic("not a date")
+  var home = Game.daily(day, listed).replay(listed) else panic("an opening is legal")
+  for _ in 0..weeks {
+    home.lay(hint.advise(home, "", listed)?.word else panic("no hint"), listed)
+  }
+
+  home
+}
+
+test "the page and its longest ending fit every common window, with scores of any length" {
+  set_time_limit(120s)
+  weeks = each(1, 10, 100, 1000)
+  var home = after_hints(weeks)
+
+  // The ending is longest for a retry, and has a fourth button if it's not today's island.
+  title = "Island of 2027-02-28"
+  current = Game { title, laid: home.used, hinted_weeks: List.filled_by(weeks, at => at + 1) }
+  save = OldSave { current, best: weeks, best_unaided: weeks, hinted_earlier: [title] }
+  tab = open_old_save(json.encode(save), has_touch: each(false, true))
+  tab.click("Hint")
+  expect shown(tab, ".scores dd") == "{weeks}|{weeks}|{weeks}"
+  expect_page_fits(tab)
+
+  tab.click("Clear")
+  while home.raft.is_dry() {
+    unused = listed.filter(word => not home.used.has(word))
+    worst = unused.min_by(word => home.raft.after(word).floor.sum(level => Int(level))) else break
+    home.lay(worst, listed)
+    play(tab, worst)
+  }
+
+  expect tab.count(css(".ending button")) == 4
+  expect shown(tab, ".ending h2").ends_with("after hints on an earlier try")
+  expect_page_fits(tab)
 }
 
 test "the longest ending has all of its buttons in view in every common window" {
