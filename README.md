@@ -126,7 +126,7 @@ Openings:
 - The ending and the copied result mention an earlier try just when the island is marked so.
 - A save is read back whole, one from before islands were remembered still opens, an old save's damaged game gives way to today's island, a kept game that can't be read is set aside alone, and play goes on if the browser can't save.
 - Enter lays a typed or clicked word, whichever buttons came before, and holding it down lays no more than one press would. The keyboard's buttons don't scroll the page.
-- In twelve common windows, from 360 by 650 to 1920 by 950, Hint, Clear and "Lay the reeds" are in view without scrolling, and the lines under the slots are at least 11 pixels in size and clear of each other. That's in Chromium. A shorter window, such as a phone's held sideways, scrolls.
+- In twelve common windows, from 360 by 650 to 1920 by 950, with touch or a mouse and with scores of one to four digits, the scores, the keys, Hint, Clear, "Lay the reeds" and the ending's buttons are wholly in view without scrolling. The lines under the slots are at least 11 pixels in size and clear of each other. That's in Chromium, with its emulation of touch. A shorter window, such as a phone's held sideways, scrolls.
 - With 1,000 islands of 30 weeks, at 375 by 667, the almanac's field and its way out stay in view, and nothing overflows sideways. The speed at that size was only measured by hand, in Chromium: the page loads and the almanac opens in under 0.1 s each, and a word is laid or a hint given in under 0.05 s.
 - Hint is given the typed letters, and fills the slots without laying the word, or leaves them if it has none. Its line follows the kept letters, and so outlasts typing, a reload and another island.
 - Among the words that the rules allow it, the hint prefers one that leaves the island in better shape. That has one example.

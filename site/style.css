@@ -84,20 +84,18 @@ body { margin: 0; background: var(--lake); color: var(--foam) }
   .scene *, .falling-feather svg { animation: none !important; transition: none !important }
 }
 
-/* The masthead */
+/* The masthead. Its rows go by the window alone, since another would push the keyboard down. */
 .masthead {
-  display: flex;
-  flex-wrap: wrap;
+  display: grid;
+  grid-template-columns: 1fr auto auto;
   align-items: center;
-  justify-content: space-between;
   gap: .4rem 1.5rem;
   padding: .8rem max(1rem, 50vw - 32rem) .3rem;
   background: var(--sky);
 }
-.masthead hgroup { flex: 1 1 19rem }
 .masthead :is(h1, hgroup p), .scores :is(dt, dd) { margin: 0; color: var(--ink) }
 .masthead h1 { font-size: 1.7rem; line-height: 1.1 }
-.scores { display: flex; gap: 1.1rem; margin: 0; text-align: center }
+.scores { display: flex; gap: 1.1rem; margin: 0; text-align: center; white-space: nowrap }
 .scores dt { font-size: .75rem }
 .scores dd { font: 700 1.6rem/1.1 var(--font-heading) }
 #board, main { outline: none }
@@ -168,8 +166,8 @@ body { margin: 0; background: var(--lake); color: var(--foam) }
 /* On a short phone, the masthead and the keyboard give up some height to the lake. */
 @media (max-width: 36rem) and (max-height: 45rem) {
   .scene { --rest: 360px }
-  .masthead { row-gap: .1rem; padding-top: .4rem }
-  .masthead h1, .scores dd { font-size: 1.25rem }
+  .masthead { row-gap: .1rem; padding-block: .25rem 0 }
+  .masthead h1 { font-size: 1.25rem }
   .messages { min-height: 4.4rem }
   .key { height: 2.5rem }
   .controls .actions { margin-top: .5rem }
@@ -180,17 +178,24 @@ body { margin: 0; background: var(--lake); color: var(--foam) }
 .tools { display: flex; gap: .4rem }
 .tools button { background: #ffffff80; border-color: #22302f40; color: var(--ink) }
 
-/* The buttons mustn't wrap the masthead onto another line, which would push the keyboard down. */
-@media (max-width: 60rem) { .tools .wide-only { display: none } }
-@media (max-width: 24rem), (36rem < width <= 45rem) {
+/* A narrower masthead still has room for its buttons beside three scores of four digits. */
+@media (max-width: 66rem) { .scores dd { font-size: 1.25rem } }
+@media (max-width: 62rem) { .tools .wide-only { display: none } }
+@media (max-width: 50rem) {
   .masthead { column-gap: .5rem }
   .scores { gap: .6rem }
   .tools { gap: .25rem }
 }
+@media (max-width: 41rem) {
+  .masthead { grid-template-columns: 1fr auto }
+  .masthead hgroup { grid-column: 1 / -1 }
+}
+@media (max-width: 24rem) { .masthead { padding-inline: .5rem } }
 @media (max-width: 22rem) {
   .tools button { padding-inline: .5rem }
   .feather-note:not(.earned) svg { display: none }
 }
+@media (width < 20rem) { .masthead { grid-template-columns: 1fr } }
 
 dialog { background: var(--lake); color: var(--foam) }
 .rules { display: grid; gap: .4rem; padding-left: 1.3rem }
@@ -199,7 +204,7 @@ dialog { background: var(--lake); color: var(--foam) }
 .help .actions { position: sticky; bottom: 0; padding-block: .5rem 1rem; background: var(--lake) }
 h2 { font-family: var(--font-heading) }
 .ending { padding-top: 1.2rem }
-.ending h2 { margin-bottom: .4rem; font-size: 1.9rem; color: var(--reed) }
+.ending h2 { margin-bottom: .4rem; font-size: min(1.9rem, 5.5vw); color: var(--reed) }
 .logbook { padding-top: 2rem; color: var(--mist) }
 .logbook ol { margin: .6rem 0 0; padding: 0 }
 .logbook li { display: grid; grid-template-columns: 1fr auto 1fr; align-items: center; gap: .8rem; margin: 3px 0 }
