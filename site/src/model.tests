@@ -171,7 +171,20 @@ fn expect_game(tab: BrowserTab, player: Player) {
   expect shown(tab, ".advice") == player.advice
 }
 
-// The keys and the slots, with `typed` on its way to being a word.
+// The line above the keys, with fewer than five letters typed, and the keys that are green.
+fn unfinished_line(typed: Str, onward: [u8], green: [u8]) -> Text {
+  if typed == "" {
+    "Lay a five-letter word. Columns that read downward as words keep the huts dry."
+  } else if not green.is_empty() {
+    "Green keys make a word in column {typed.size + 1}."
+  } else if not onward.is_empty() {
+    "No unused word that starts with {typed} lifts column {typed.size + 1}."
+  } else {
+    "No unused word starts with {typed}."
+  }
+}
+
+// The keys, their line and the slots, with `typed` on its way to being a word.
 fn expect_draft(tab: BrowserTab, island: Model, typed: Str) {
   at = typed.size
   ways = island.unused().filter(word => at < 5 and word.starts_with(typed))
@@ -179,6 +192,11 @@ fn expect_draft(tab: BrowserTab, island: Model, typed: Str) {
   green = onward.filter(letter => short_words.has(island.would_read(at, letter)))
   expect tab.texts(css(".key:not(.dead-end, .erase)")) == onward.map(letter => "{Char(letter)}")
   expect tab.texts(css(".lifts")) == green.map(letter => "{Char(letter)}")
+  if at < 5 {
+    expect shown(tab, ".message") == unfinished_line(typed, onward, green)
+    expect tab.count(css(".trouble")) == if onward.is_empty() { 1 } else { 0 }
+  }
+
   expect tab.texts(css(".typed .bundle text")).join("") == typed
   expect tab.texts(css(".outlook")) == places.map(column => if column < at {
     "{island.would_read(column, typed[column])} → {island.would_float(column, typed[column])}"
