@@ -12,6 +12,10 @@ Type or tap a word, see what it would do, and press Enter. Backspace erases, and
 
 It's written in Stet, whose pages are experimental. The rules are in site/src/rules/, the state is in site/src/session.stet, and the other files there are views.
 
+## The keys and their line
+
+- **With one to four letters typed,** the line above the keys points to green keys only if there are some. If your letters begin an unused word and no key is green, it says "No unused word that starts with FL lifts column 3.", with your letters and the next column. That's no mistake, so it has the usual color.
+
 ## Hints
 
 - **Hint finishes your word.** With one to four letters typed, it chooses among the unused words that begin with them, as it otherwise does among all, and fills the slots. With none or five, it chooses among all.
@@ -118,7 +122,7 @@ Openings:
 
 - The three letters that count as a word are exactly those on the short list, and neither list has repeats. Every case is tried.
 - The search for an opening ends. It's tried once with each word in the middle.
-- What the page shows and does. site/src/model.tests plays 36 games from two tabs, and compares the island, keys, counts, arrows, forecast, hint (with up to five letters typed), logbook, scores and copied result with a plain version that shares no code with the rules.
+- What the page shows and does. site/src/model.tests plays 36 games from two tabs, and compares the island, keys and their line, counts, arrows, forecast, hint (with up to five letters typed), logbook, scores and copied result with a plain version that shares no code with the rules.
 - It also plays four days from two tabs, four times over, and compares the island, try, scores, feather and almanac with a plain version.
 - A title leads back to its date or number, so that a row opens the right island and shows its feather. The field accepts every number, and every date up to 2040, and gives a true reason when it refuses. The rows come in order, one to an island.
 - The page gives the built-in list to resuming and refusals too.

@@ -36,7 +36,12 @@ fn message() -> Text {
     return "Lay a five-letter word. Columns that read downward as words keep the huts dry."
   }
 
-  "Green keys make a word in column {session.draft.size + 1}."
+  next_column = session.draft.size + 1
+  if session.keys.lifting.is_empty() {
+    return "No unused word that starts with {session.typed} lifts column {next_column}."
+  }
+
+  "Green keys make a word in column {next_column}."
 }
 
 fn hint_message() -> Text {
