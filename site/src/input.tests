@@ -1,6 +1,6 @@
 // Where the focus goes, and what that does to Enter and to the page's scrolling.
-import test_tabs { BrowserTab, css }
-import ./helpers { layers_of, open_sample, play, spell }
+import test_tabs { BrowserTab, css, open_tab }
+import ./helpers { layers_of, open_sample, play, shown, spell }
 
 with test_tabs
 
@@ -97,4 +97,37 @@ test "holding Enter lays a word only where one press would, wherever the focus i
   tab.reload()
   lays = target == "Lay the reeds" or target == ""
   expect layers_of(tab) == if lays { "TENSE ABOUT CABBY" } else { "ETHER TENSE ABOUT" }
+}
+
+test "Enter lays a word that was typed before a dialog" {
+  tab = open_tab("/")
+  spell(tab, "mocha")
+  tab.click("How to play")
+  tab.click("Back to the lake")
+  tab.press("enter")
+  expect shown(tab, ".scores dd") == "1|1|1" and tab.count(css("dialog")) == 0
+  spell(tab, "egret")
+  tab.click("Almanac")
+  tab.press("escape")
+  tab.press("enter")
+  expect shown(tab, ".scores dd") == "2|2|2"
+  spell(tab, "geo")
+  tab.click("New island")
+  tab.click("Stay here")
+  tab.press("enter")
+  expect shown(tab, ".message") == "A layer needs five letters."
+}
+
+test "an Enter that's held to close a dialog lays nothing, and the next one does" {
+  tab = open_tab("/")
+  spell(tab, "mocha")
+  tab.click("How to play")
+  tab.focus("Back to the lake")
+  tab.key_down("enter")
+  for _ in 0..3 { tab.key_repeat("enter") }
+  tab.key_up("enter")
+  expect tab.count(css("dialog")) == 0 and shown(tab, ".scores dd") == "0|0|0"
+  expect shown(tab, ".typed .bundle text") == "M|O|C|H|A"
+  tab.press("enter")
+  expect shown(tab, ".scores dd") == "1|1|1"
 }
