@@ -1,6 +1,6 @@
 // Where the focus goes, and what that does to Enter and to the page's scrolling.
 import test_tabs { BrowserTab, css, open_tab }
-import ./helpers { layers_of, open_sample, play, shown, spell }
+import ./helpers { good_line, layers_of, open_sample, play, shown, spell }
 
 with test_tabs
 
@@ -130,4 +130,65 @@ test "an Enter that's held to close a dialog lays nothing, and the next one does
   expect shown(tab, ".typed .bundle text") == "M|O|C|H|A"
   tab.press("enter")
   expect shown(tab, ".scores dd") == "1|1|1"
+}
+
+type WayOut = button | held_enter | space | escape | outside
+
+fn leave_dialog(tab: BrowserTab, way_out: WayOut) {
+  button = if tab.count("Stay here") == 1 { "Stay here" } else { "Back to the lake" }
+  match way_out {
+    :button => tab.click(button)
+    :held_enter => {
+      tab.focus(button)
+      tab.key_down("enter")
+      for _ in 0..3 { tab.key_repeat("enter") }
+      tab.key_up("enter")
+    }
+    :space => tab.press_in(button, "space")
+    :escape => tab.press("escape")
+    :outside => {
+      tab.point_at(css("dialog"), -10.0, 10.0)
+      tab.pointer_down()
+      tab.pointer_up()
+    }
+  }
+}
+
+test "however a dialog is opened and left, the next Enter goes to any letters in the slots" {
+  set_time_limit(120s)
+  tab = open_tab("/")
+  way_out = each(WayOut.all)
+  by_mouse = each(true, false)
+  var unlaid = good_line.words().list()
+  for at in 1..=tab.count(css(".tools button")) {
+    opener = css(".tools button:nth-child({at})")
+    word = unlaid.remove(0)
+    for size in [0, 3, 5] {
+      spell(tab, word[..size])
+      if by_mouse { tab.click(opener) } else { tab.press_in(opener, "enter") }
+      leave_dialog(tab, way_out)
+      expect tab.count(css("dialog")) == 0 and tab.count(css(".typed")) == size
+      expect shown(tab, ".message") != "A layer needs five letters."
+
+      // With no letters to lay, someone who goes by the keyboard keeps their place.
+      tab.press("enter")
+      expect tab.count(css("dialog")) == if size == 0 { 1 } else { 0 }
+      expect (shown(tab, ".message") == "A layer needs five letters.") == (size == 3)
+      expect layers_of(tab).ends_with(word.upper_ascii()) == (size == 5)
+      tab.press("escape")
+    }
+  }
+}
+
+test "after a dialog, Enter still presses a button that's reached by Tab" {
+  tab = open_tab("/")
+  spell(tab, "mocha")
+  tab.click("How to play")
+  tab.click("Back to the lake")
+  for _ in 0..3 {
+    if not tab.is_focused("New island") { tab.press("tab") }
+  }
+
+  tab.press("enter")
+  expect tab.is_visible("Leave this island?") and shown(tab, ".scores dd") == "0|0|0"
 }
