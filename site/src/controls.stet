@@ -56,7 +56,7 @@ fn hint_message() -> Text {
 
 // While a button has the focus, Enter presses that in place of laying the word. The whole page
 // takes the focus, since a part of it would be scrolled into view.
-fn focus_page() { Window.focus("page") }
+pub fn focus_page() { Window.focus("page") }
 
 fn show_hint() {
   session.ask_for_hint()

@@ -2,34 +2,41 @@
 import icons { Icon }
 import widgets/dialog
 import ./almanac { Almanac }
+import ./controls { focus_page }
 import ./rules/floor { full_buoyancy, lift, sag }
 import ./rules/progress { feather_weeks }
 import ./session
 
+type Choice = help | almanac | new_island
+
 pub view Menu() {
-  var shows_help = false
-  var shows_almanac = false
-  var is_choosing = false
+  var opened: Choice? = none
 
   fn open_almanac() {
     _ = session.check_date()
-    @shows_almanac = true
+    @opened = :almanac
+  }
+
+  // The browser gives the focus back to the dialog's opener, which would take a word's Enter.
+  fn close() {
+    @opened = none
+    if not session.draft.is_empty() { focus_page() }
   }
 
   <div class="tools">
-    <button aria-label="How to play" on.click={@shows_help = true}>
+    <button aria-label="How to play" on.click={@opened = :help}>
       <Icon name={icons.book_open}/><span class="wide-only">"How to play"</span>
     </button>
     <button aria-label="Almanac" on.click={open_almanac()}>
       <Icon name={icons.calendar_days}/><span class="wide-only">"Almanac"</span>
     </button>
-    <button aria-label="New island" on.click={@is_choosing = true}>
+    <button aria-label="New island" on.click={@opened = :new_island}>
       <Icon name={icons.sailboat}/><span class="wide-only">"New island"</span>
     </button>
   </div>
-  if @shows_help { <Help on.close={@shows_help = false}/> }
-  if @shows_almanac { <Almanac on.close={@shows_almanac = false}/> }
-  if @is_choosing { <NewIsland on.close={@is_choosing = false}/> }
+  if @opened == :help { <Help on.close={close()}/> }
+  if @opened == :almanac { <Almanac on.close={close()}/> }
+  if @opened == :new_island { <NewIsland on.close={close()}/> }
 }
 
 view Help(on.close) {
