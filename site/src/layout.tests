@@ -184,6 +184,30 @@ test "the longest ending has all of its buttons in view in every common window" 
   }
 }
 
+const warning = "Your changes couldn't be saved on this device."
+
+test "play goes on under the warning that a move wasn't saved" {
+  tab = open_phone(375, 667)
+  tab.set_storage_full(true)
+  play(tab, "mocha")
+  for label in ["E", "G", "R", "E", "T", "Lay the reeds"] {
+    expect tab.is_visible(warning)
+    expect not tab.bounding_box(css("#notices")).overlaps(tab.bounding_box(label))
+    tab.tap(label)
+  }
+
+  expect shown(tab, ".scores dd") == "2|2|2"
+  expect_buttons_in_view(tab, 375, 667)
+}
+
+test "the notice that the result was copied covers none of the ending's buttons" {
+  tab = open_phone(375, 667)
+  play(tab, poor_line)
+  tab.tap("Copy result")
+  notice = tab.bounding_box(css(".toast", showing: "Copied."))
+  expect not tab.bounding_boxes(css(".ending button")).any(button => button.overlaps(notice))
+}
+
 test "How to play opens at its top on a phone, and explains feathers and tries" {
   tab = open_sample()
   tab.resize(360, 650)
