@@ -208,6 +208,56 @@ test "the notice that the result was copied covers none of the ending's buttons"
   expect not tab.bounding_boxes(css(".ending button")).any(button => button.overlaps(notice))
 }
 
+// Stet draws its notices and its toasts as popovers, so this would find a new kind too.
+fn expect_notices_clear(tab: BrowserTab, count: Int, needed: Str) {
+  expect tab.count(css("#notices [role=alert], .toast")) == count
+  for (width, height) in windows {
+    tab.resize(width, height)
+    lists = tab.bounding_boxes(css("[popover]:has(button)"))
+    targets = tab.bounding_boxes(css(needed))
+    for index, list in lists {
+      expect is_in_view(list, width, height)
+      expect not (targets + lists[..index]).any(other => other.overlaps(list))
+    }
+
+    expect tab.bounding_boxes(css("[popover] button")).all(box => is_in_view(box, width, height))
+  }
+}
+
+test "notices are in view and cover nothing that's needed, in every common window" {
+  set_time_limit(120s)
+  needed = ".slot, .messages, .below section button, .scores, .tools"
+  tab = open_old_save("\{}", has_touch: each(false, true))
+  for number in 1..=6 {
+    go_to(tab, "{number}")
+    play(tab, "fizzy")
+  }
+
+  choose(tab, "Today's island")
+  tab.set_storage_full(true)
+  tab.click("Hint")
+  expect_notices_clear(tab, 1, needed)
+  expect_page_fits(tab)
+
+  // The almanac's rows make it as tall as a phone.
+  for opener in ["How to play", "Almanac", "New island"] {
+    tab.click(opener)
+    expect_notices_clear(tab, 1, "dialog :is(h2, input, button):not([popover] *)")
+    tab.press("escape")
+  }
+
+  tab.click("Clear")
+  play(tab, poor_line)
+  for toasts in 1..=3 {
+    tab.click("Copy result")
+    expect_notices_clear(tab, 1 + toasts, needed)
+  }
+
+  // The toasts outlast the ending.
+  tab.click("Start again")
+  expect_notices_clear(tab, 4, needed)
+}
+
 test "How to play opens at its top on a phone, and explains feathers and tries" {
   tab = open_sample()
   tab.resize(360, 650)
