@@ -16,6 +16,7 @@ It's written in Stet, whose pages are experimental. The rules are in site/src/ru
 
 - **With one to four letters typed,** the line above the keys points to green keys only if there are some. If your letters begin an unused word and no key is green, it says "No unused word that starts with FL lifts column 3.", with your letters and the next column. That's no mistake, so it has the usual color.
 - **Once a dialog has closed,** the next Enter tries to lay any letters that are in the slots. With none, the focus goes back to the button that opened it. An Enter that closes a dialog lays nothing, even if it's held down, and Enter presses a button that you've reached by Tab.
+- **Notices keep clear of the keys.** The warning that a move wasn't saved lies over the title. "Copied." and its like lie over the lake, below the slots, and from the third on they share one place. They stay put in the window, so if you scroll, the page passes under them.
 
 ## Hints
 
@@ -132,6 +133,7 @@ Openings:
 - A save is read back whole, one from before islands were remembered still opens, an old save's damaged game gives way to today's island, a kept game that can't be read is set aside alone, and play goes on if the browser can't save.
 - Enter lays a typed or clicked word, whichever buttons or dialogs came before it or since, and holding it down lays no more than one press would. The keyboard's buttons don't scroll the page.
 - In twelve common windows, from 360 by 650 to 1920 by 950, with touch or a mouse and with scores of one to four digits, the scores, the keys, Hint, Clear, "Lay the reeds" and the ending's buttons are wholly in view without scrolling. The lines under the slots are at least 11 pixels in size and clear of each other. That's in Chromium, with its emulation of touch. A shorter window, such as a phone's held sideways, scrolls.
+- In those windows, with the page at its top, the warning and up to three toasts are wholly in view. They cover no slot, key, button, score or line, nor each other. More than three, which come only if the browser won't copy, were tried by hand.
 - With 1,000 islands of 30 weeks, at 375 by 667, the almanac's field and its way out stay in view, and nothing overflows sideways. The speed at that size was only measured by hand, in Chromium: the page loads and the almanac opens in under 0.1 s each, and a word is laid or a hint given in under 0.05 s.
 - Hint is given the typed letters, and fills the slots without laying the word, or leaves them if it has none. Its line follows the kept letters, and so outlasts typing, a reload and another island.
 - Among the words that the rules allow it, the hint prefers one that leaves the island in better shape. That has one example.
@@ -142,4 +144,4 @@ The lists were written for this game, and have 4,296 five-letter words and 623 t
 
 ## Stet's parts
 
-The page uses the starter's look, icons, dialog and toasts, and data_table for the almanac. It leaves out shortcuts, since its keys spell a word and aren't commands; combobox, since a list of words would give the puzzle away; tooltips, which would cover neighboring keys; data_table for the logbook, which is a picture of the layers, with nothing to sort; and a toast for the feather, which would cover a phone's buttons while play goes on.
+The page uses the starter's look, icons, dialog and toasts, and data_table for the almanac. It leaves out shortcuts, since its keys spell a word and aren't commands; combobox, since a list of words would give the puzzle away; tooltips, which would cover neighboring keys; data_table for the logbook, which is a picture of the layers, with nothing to sort; and a toast for the feather, which would cover a phone's island while play goes on.

@@ -197,6 +197,22 @@ body { margin: 0; background: var(--lake); color: var(--foam) }
 }
 @media (width < 20rem) { .masthead { grid-template-columns: 1fr } }
 
+/* The foot of the window is the keyboard's. A warning stays until it's dismissed, so it lies over
+   the title. A toast soon goes, and lies over the lake, below the slots. */
+#notices {
+  inset: 2px auto auto max(.5rem, 50vw - 32.5rem);
+  width: min(21.5rem, 100vw - 1rem);
+  max-width: none;
+  margin: 0;
+  padding: 3px .75rem;
+  font-size: .875rem;
+  line-height: 1.2;
+}
+#notices > * { margin: 0; padding: 0 }
+.toasts { --toasts-inset: min(12.5rem, 33dvh) 1rem auto auto; display: grid }
+/* Stet sets no limit on error toasts, and a longer column would reach the buttons. */
+.toast:nth-child(n + 3) { grid-area: 3 / 1 }
+
 dialog { background: var(--lake); color: var(--foam) }
 .rules { display: grid; gap: .4rem; padding-left: 1.3rem }
 /* The button takes the focus, and would scroll the first rules out of view if it were below them. */
