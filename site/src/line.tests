@@ -1,6 +1,6 @@
 // What the line above the keys says.
 import test_tabs { BrowserTab, css, open_tab }
-import ./helpers { play, shown, spell }
+import ./helpers { choose, good_line, play, shown, spell }
 
 with test_tabs
 
@@ -29,4 +29,22 @@ test "the line follows the green keys from one column to the next" {
   expect_line(tab, "No unused word that starts with E lifts column 2.", "")
   spell(tab, "gre")
   expect_line(tab, "Green keys make a word in column 5.", "T")
+}
+
+test "the feather's cheer gives way when another tab starts again or lays a word" {
+  (tab, other) = (open_tab("/"), open_tab("/"))
+  play(tab, good_line)
+  expect shown(tab, ".message")
+    == "Ten weeks dry! You've earned a feather. How much further can you go?"
+  if each(true, false) {
+    choose(other, "Start again")
+    expect shown(tab, "hgroup p").ends_with(", try 2") and shown(tab, ".scores dd") == "0|10|10"
+  } else {
+    play(other, "erase")
+    expect shown(tab, ".scores dd") == "11|11|11"
+      and shown(tab, ".feather-note") == "Feather earned"
+  }
+
+  expect shown(tab, ".message")
+    == "Lay a five-letter word. Columns that read downward as words keep the huts dry."
 }
