@@ -2,7 +2,7 @@
 // That's written from README.md, and must share no code with rules/, or a slip would be in both.
 import random
 import test_tabs { BrowserTab, css, open_tab, wait }
-import ./helpers { choose, go_to, layers_of, play, read_almanac, shown, spell }
+import ./helpers { choose, go_to, good_line, layers_of, play, read_almanac, shown, spell }
 
 with test_tabs
 
@@ -172,8 +172,10 @@ fn expect_game(tab: BrowserTab, player: Player) {
 }
 
 // The line above the keys, with fewer than five letters typed, and the keys that are green.
-fn unfinished_line(typed: Str, onward: [u8], green: [u8]) -> Text {
-  if typed == "" {
+fn unfinished_line(typed: Str, onward: [u8], green: [u8], has_just_earned: Bool) -> Text {
+  if typed == "" and has_just_earned {
+    "Ten weeks dry! You've earned a feather. How much further can you go?"
+  } else if typed == "" {
     "Lay a five-letter word. Columns that read downward as words keep the huts dry."
   } else if not green.is_empty() {
     "Green keys make a word in column {typed.size + 1}."
@@ -185,15 +187,16 @@ fn unfinished_line(typed: Str, onward: [u8], green: [u8]) -> Text {
 }
 
 // The keys, their line and the slots, with `typed` on its way to being a word.
-fn expect_draft(tab: BrowserTab, island: Model, typed: Str) {
+fn expect_draft(tab: BrowserTab, island: Model, typed: Str, has_just_earned: Bool = false) {
   at = typed.size
   ways = island.unused().filter(word => at < 5 and word.starts_with(typed))
   onward = keyboard.bytes.filter(letter => ways.any(word => word[at] == letter))
   green = onward.filter(letter => short_words.has(island.would_read(at, letter)))
   expect tab.texts(css(".key:not(.dead-end, .erase)")) == onward.map(letter => "{Char(letter)}")
   expect tab.texts(css(".lifts")) == green.map(letter => "{Char(letter)}")
+  expect tab.count(css(".falling-feather")) == if has_just_earned { 1 } else { 0 }
   if at < 5 {
-    expect shown(tab, ".message") == unfinished_line(typed, onward, green)
+    expect shown(tab, ".message") == unfinished_line(typed, onward, green, has_just_earned)
     expect tab.count(css(".trouble")) == if onward.is_empty() { 1 } else { 0 }
   }
 
@@ -210,8 +213,8 @@ fn expect_draft(tab: BrowserTab, island: Model, typed: Str) {
     == rising.map(column => "{Char(typed[column])}")
 }
 
-fn expect_forecast(tab: BrowserTab, island: Model, word: Str) {
-  expect_draft(tab, island, word)
+fn expect_forecast(tab: BrowserTab, island: Model, word: Str, has_just_earned: Bool = false) {
+  expect_draft(tab, island, word, has_just_earned)
   next = island.after(word)
   ending = if next.is_flooded() { "A hut would flood!" } else { "Everyone stays dry." }
   expect shown(tab, ".message") == "{word} makes {next.harvest()}. {ending}"
@@ -343,6 +346,72 @@ test "the page agrees with a plain version, through three games played from two 
     tabs[1].reload()
     player.begin(tabs[0])
     expect_game(tabs[1], player)
+  }
+}
+
+type Meddling = hint | word | new_try | same_line_again | flood | other_island
+
+// Makes a move in `tab`, and returns today's island as that leaves it.
+fn meddle(tab: BrowserTab, move: Meddling, island: Model) -> Model {
+  var now = copy island
+  match move {
+    :hint => {
+      tab.click("Hint")
+      tab.press("escape")
+    }
+    :other_island => {
+      choose(tab, "A random island")
+      play(tab, "fizzy")
+      choose(tab, "Today's island")
+    }
+    :word => {
+      word = if now.words.has("ERASE") { now.unused()[0] } else { "ERASE" }
+      play(tab, word)
+      now = now.after(word)
+    }
+    :flood => while not now.is_flooded() {
+      word = now.unused().first_where(word => now.after(word).harvest() == "no words") else break
+      play(tab, word)
+      now = now.after(word)
+    }
+    :new_try | :same_line_again => {}
+  }
+
+  if move is :new_try | :same_line_again | :flood and now.words.size > 3 {
+    choose(tab, "Start again")
+    now = Model { words: now.words[..3] }
+  }
+
+  if move == :same_line_again {
+    play(tab, good_line)
+    for word in good_line.upper_ascii().words() { now = now.after(word) }
+  }
+
+  now
+}
+
+test "the line is true of the page, whatever another tab does while it waits" {
+  set_time_limit(120s)
+  (tab, other) = (open_tab("/"), open_tab("/"))
+  var island = meddle(tab, :same_line_again, opening_of(tab))
+  var has_just_earned = true
+  for move in [each(Meddling.all), each(Meddling.all)] {
+    // The letters wait in the slots through the move, and are then erased one by one.
+    spell(tab, "erase")
+    island = meddle(other, move, island)
+    if move is not :hint | :other_island { has_just_earned = false }
+    if island.words.has("ERASE") {
+      expect shown(tab, ".message") == "ERASE has been used, and can't return."
+    } else {
+      expect_forecast(tab, island, "ERASE", has_just_earned)
+    }
+
+    for size in reverse 0..5 {
+      tab.press("backspace")
+      expect_draft(tab, island, "ERASE"[..size], has_just_earned)
+    }
+
+    expect_draft(other, island, "")
   }
 }
 
