@@ -15,8 +15,14 @@ It's written in Stet, whose pages are experimental. The rules are in site/src/ru
 ## The keys and their line
 
 - **With one to four letters typed,** the line above the keys points to green keys only if there are some. If your letters begin an unused word and no key is green, it says "No unused word that starts with FL lifts column 3.", with your letters and the next column. That's no mistake, so it has the usual color.
+- **The feather's cheer** shows in the tab that laid the tenth word. It gives way to the usual line as soon as any tab lays an eleventh or starts again.
 - **Once a dialog has closed,** the next Enter tries to lay any letters that are in the slots. With none, the focus goes back to the button that opened it. An Enter that closes a dialog lays nothing, even if it's held down, and Enter presses a button that you've reached by Tab.
 - **Notices keep clear of the keys.** The warning that a move wasn't saved lies over the title. "Copied." and its like lie over the lake, below the slots, and from the third on they share one place. They stay put in the window, so if you scroll, the page passes under them.
+
+These must always hold:
+
+- In the twelve common windows, which site/src/layout.tests lists, no score or notice puts a key or a button below the lake out of reach, and the lines under the slots stay at least 11 pixels in size.
+- The line above the keys is true of the game and the keys that are on the page, whatever another tab has done.
 
 ## Hints
 
@@ -125,6 +131,7 @@ Openings:
 - The three letters that count as a word are exactly those on the short list, and neither list has repeats. Every case is tried.
 - The search for an opening ends. It's tried once with each word in the middle.
 - What the page shows and does. site/src/model.tests plays 36 games from two tabs, and compares the island, keys and their line, counts, arrows, forecast, hint (with up to five letters typed), logbook, scores and copied result with a plain version that shares no code with the rules.
+- It has a tab earn the feather and then wait, with letters typed, while another makes every pair of six moves, and compares the waiting tab's line and keys.
 - It also plays four days from two tabs, four times over, and compares the island, try, scores, feather and almanac with a plain version.
 - A title leads back to its date or number, so that a row opens the right island and shows its feather. The field accepts every number, and every date up to 2040, and gives a true reason when it refuses. The rows come in order, one to an island.
 - The page gives the built-in list to resuming and refusals too.

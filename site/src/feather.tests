@@ -29,6 +29,13 @@ test "the feather is counted down to, comes with the tenth word, and play goes o
   expect note(tab) == "Feather earned"
 }
 
+test "only the tab that lays the tenth word celebrates" {
+  (tab, other) = (open_tab("/"), open_tab("/"))
+  play(other, nine_words)
+  play(tab, "tamer")
+  expect is_celebrating(tab) and not is_celebrating(other) and note(other) == "Feather earned"
+}
+
 test "a feather outlasts its try, and isn't earned twice" {
   tab = open_tab("/")
   play(tab, good_line)

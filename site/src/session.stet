@@ -26,8 +26,8 @@ pub var draft: List<Letter> = []
 // Whether the player has just tried to lay a word that isn't finished.
 pub var was_too_short = false
 
-// Whether the word that was just laid earned a feather.
-pub var has_just_earned = false
+// Whether the word that this tab has just laid was the tenth of its try.
+var has_laid_tenth = false
 
 pub live playing: Game = @progress.resumed(@opening, listed)
 live try_number = @progress.try_number(@opening.title)
@@ -36,6 +36,11 @@ pub live is_on_todays = @opening.title == Place.daily(@today).title()
 pub live home = @playing.replay(listed) else panic("only a legal game is resumed")
 pub live has_feather = @progress.has_feather(@opening.title, listed)
 pub live weeks_to_feather: Int? = @progress.weeks_to_feather(@opening.title, @home, @today)
+
+// This follows the game, since another tab can end the week or the try.
+pub live has_just_earned =
+  @has_laid_tenth and @has_feather and @try_number == 1 and @playing.week() == feather_weeks + 1
+
 pub live typed: Text = @draft.map(letter => "{Char(letter)}").join("")
 live finished: Word? = Word.of(@typed)
 
@@ -127,7 +132,7 @@ pub fn erase() {
 
 pub fn clear() {
   @draft.clear()
-  @has_just_earned = false
+  @has_laid_tenth = false
   @was_too_short = false
 }
 
@@ -138,7 +143,7 @@ pub fn lay() {
   (seen, day) = (@playing, check_date())
   if not @saved.change(it => it.lay(seen, word, day, listed)) { return }
   clear()
-  @has_just_earned = @has_feather and @try_number == 1 and seen.week() == feather_weeks
+  @has_laid_tenth = seen.week() == feather_weeks
 }
 
 pub fn ask_for_hint() {
