@@ -138,9 +138,9 @@ Openings:
 - Today's island goes by the player's own date, and is the same for everyone on that date. An open page notices midnight, though after a device has slept that can take a minute, or until the next move.
 - The ending and the copied result mention an earlier try just when the island is marked so.
 - A save is read back whole, one from before islands were remembered still opens, an old save's damaged game gives way to today's island, a kept game that can't be read is set aside alone, and play goes on if the browser can't save.
-- Enter lays a typed or clicked word, whichever buttons or dialogs came before it or since, and holding it down lays no more than one press would. The keyboard's buttons don't scroll the page.
+- Enter lays a typed or clicked word, whichever buttons came before and however a dialog has been opened and left since, and holding it down lays no more than one press would. The keyboard's buttons don't scroll the page.
 - In twelve common windows, from 360 by 650 to 1920 by 950, with touch or a mouse and with scores of one to four digits, the scores, the keys, Hint, Clear, "Lay the reeds" and the ending's buttons are wholly in view without scrolling. The lines under the slots are at least 11 pixels in size and clear of each other. That's in Chromium, with its emulation of touch. A shorter window, such as a phone's held sideways, scrolls.
-- In those windows, with the page at its top, the warning and up to three toasts are wholly in view. They cover no slot, key, button, score or line, nor each other. More than three, which come only if the browser won't copy, were tried by hand.
+- In those windows, with the page at its top, the warning and up to three toasts are wholly in view. They cover none of the page's slots, keys, buttons or scores, nor the line or each other, and the warning covers no dialog's buttons. More than three toasts, which come only if the browser won't copy, were tried by hand.
 - With 1,000 islands of 30 weeks, at 375 by 667, the almanac's field and its way out stay in view, and nothing overflows sideways. The speed at that size was only measured by hand, in Chromium: the page loads and the almanac opens in under 0.1 s each, and a word is laid or a hint given in under 0.05 s.
 - Hint is given the typed letters, and fills the slots without laying the word, or leaves them if it has none. Its line follows the kept letters, and so outlasts typing, a reload and another island.
 - Among the words that the rules allow it, the hint prefers one that leaves the island in better shape. That has one example.
