@@ -145,6 +145,12 @@ Openings:
 - Hint is given the typed letters, and fills the slots without laying the word, or leaves them if it has none. Its line follows the kept letters, and so outlasts typing, a reload and another island.
 - Among the words that the rules allow it, the hint prefers one that leaves the island in better shape. That has one example.
 
+## Limits
+
+- With forced colors, as in Windows' contrast themes, green, plain and faded keys are all drawn alike.
+- A screen reader is given the columns and the huts, but not the slots, their counts or the most endangered column.
+- Once you dismiss the warning that a move wasn't saved, it doesn't return for later moves.
+
 ## The word lists
 
 The lists were written for this game, and have 4,296 five-letter words and 623 three-letter ones. They're fixed, so a real word that's missing stays missing, and a test fails if either changes. That's because the openings are drawn from the lists, and a save holds only its words: a change would alter every daily island, and could rescore or discard a saved game.
