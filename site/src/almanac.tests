@@ -1,8 +1,9 @@
 // The ticket's cases for the almanac, each from 2027-03-01 at 09:00.
-import test_tabs { css, open_blank_tab, open_tab, wait }
+import test_tabs { css, open_tab, wait }
 import time { Date }
 import ./helpers {
-  choose, go_to, good_line, layers_of, open_old_save, play, poor_line, read_almanac, shown, spell,
+  AlmanacSave, OldSave, SavedTries, choose, copy_result, first_words, go_to, good_line, layers_of,
+  open_almanac_save, open_old_save, play, poor_line, read_almanac, saved_game, shown, slots, spell,
 }
 
 with test_tabs
@@ -54,8 +55,7 @@ test "case 3: a try that's left afloat is given up, and its hint still counts" {
   tab.click("Hint")
   choose(tab, "Start again")
   play(tab, poor_line)
-  tab.click("Copy result")
-  expect (tab.copied() else "").lines()[1]
+  expect copy_result(tab)[1]
     == "Island of 2027-03-01, try 2: 5 weeks dry, with 0 hints, after hints on an earlier try"
   expect shown(tab, ".scores dd") == "5|5|1"
   expect read_almanac(tab)
@@ -88,7 +88,7 @@ test "case 4: feathers make a streak, which lasts a day without play" {
 test "case 5: a tenth word after midnight earns no feather, and keeps the page on its island" {
   set_time_limit(120s)
   tab = open_tab("/")
-  play(tab, good_line.cut_last(' ').0)
+  play(tab, first_words(good_line, 9))
   wait(24h)
   play(tab, "tamer")
   expect read_almanac(tab) == ["0|0", "Island of 2027-03-01 10 weeks dry, 0 hints, afloat"]
@@ -120,7 +120,7 @@ test "case 6: the field refuses with a reason, and changes nothing" {
 
   tab.press("backspace")
   tab.press("escape")
-  expect tab.count(css("dialog")) == 0 and shown(tab, ".typed .bundle text") == "M|O"
+  expect tab.count(css("dialog")) == 0 and slots(tab) == "MO"
   expect shown(tab, "hgroup p") == "Island of 2027-03-01" and tab.stored(:local, "almanac") is none
 }
 
@@ -140,10 +140,13 @@ test "case 6: the rows are in order, and lead to their islands" {
 }
 
 test "case 7: an old save keeps its scores and hints, and can still earn its feather" {
-  game =
-    `{"title":"Island of 2027-03-01","laid":["BLEAK","RASPS","OVOID","MOCHA"],"hinted_weeks":[1]}`
-  rest = `,"best":7,"best_unaided":3,"hinted_earlier":["Drifting island 42"]}`
-  tab = open_old_save(`{"current":` + game + rest)
+  tab = open_old_save(OldSave {
+    current: saved_game("Island of 2027-03-01", "BLEAK RASPS OVOID MOCHA", hinted_weeks: [1]),
+    best: 7,
+    best_unaided: 3,
+    hinted_earlier: ["Drifting island 42"],
+  })
+
   expect layers_of(tab) == "RASPS OVOID MOCHA" and shown(tab, ".scores dd") == "1|7|3"
   go_to(tab, "42")
   play(tab, "fizzy jazzy dizzy fuzzy")
@@ -161,26 +164,23 @@ test "case 7: an old save keeps its scores and hints, and can still earn its fea
 const thirty_weeks = "SPREE PANTS OPERA PAPAW IRATE HARES GEESE UNIFY LOSER WIPER ABUSE PINUP ARENA HATER SPADE ALTOS KARMA STASH EERIE YEAST HYENA TAPIR CHASE AGAPE AUTOS ELECT LAGER AORTA ABORT BANAL ATRIA TRUER CABLE"
 
 // The 59 days before today, each with a feather, and 941 drifting islands, all of 30 weeks.
-fn large_save() -> Text {
+fn large_save() -> AlmanacSave {
   days = Date { year: 2027, month: 1, day: 1 }.through(Date { year: 2027, month: 2, day: 28 })
   titles =
     days.map(day => "Island of {day}") + List.filled_by(941, at => "Drifting island {99_999 - at}")
-  laid = thirty_weeks.replace(" ", `","`)
-  islands = titles.map(title => {
-    game = `{"title":"` + title + `","laid":["` + laid + `"],"hinted_weeks":[1,2]}`
-    "\"{title}\":\{\"latest\":{game},\"earned_feather\":{title.starts_with("Island")}}"
+  islands = Map.of(titles, title => {
+    latest = saved_game(title, thirty_weeks, hinted_weeks: [1, 2])
+    (title, SavedTries { latest, earned_feather: title.starts_with("Island") })
   })
 
-  `{"islands":{` + islands.join(",") + `},"best":30}`
+  AlmanacSave { islands, best: 30 }
 }
 
 // A test's clock is simulated, so the speed at this size is measured by hand.
 test "case 8: a thousand islands are kept, and the almanac still fits a phone" {
   set_time_limit(120s)
-  tab = open_blank_tab()
-  tab.store(:local, "almanac", large_save())
+  tab = open_almanac_save(large_save())
   tab.resize(375, 667)
-  tab.visit("/")
   play(tab, "mocha")
   tab.click("Almanac")
   expect shown(tab, ".streaks dd") == "59|59"

@@ -1,7 +1,8 @@
 import test_tabs { BrowserTab, css, open_blank_tab, open_tab, wait }
 import time { Date }
 import ./helpers {
-  choose, layers_of, move_unheard, open_old_save, open_on, open_sample, play, shown, spell,
+  OldSave, choose, copy_result, first_words, layers_of, move_unheard, open_old_save, open_on,
+  open_sample, play, sample_flood, saved_game, shown, slots, spell,
 }
 import ./rules/game { Game }
 import ./rules/words { listed }
@@ -41,7 +42,7 @@ test "Backspace erases one letter, and the browser's shortcuts type none" {
   spell(tab, "cab")
   tab.press("backspace")
   for key in ["ctrl+e", "alt+e", "meta+e", "7", "left"] { tab.press(key) }
-  expect shown(tab, ".typed .bundle text") == "C|A"
+  expect slots(tab) == "CA"
 }
 
 test "the keys show which letters lift, and which lead nowhere" {
@@ -52,7 +53,7 @@ test "the keys show which letters lift, and which lead nowhere" {
   tab.click("Z")
   expect shown(tab, ".message") == "No unused word starts with QZ."
   tab.click("Erase")
-  expect shown(tab, ".typed .bundle text") == "Q"
+  expect slots(tab) == "Q"
 }
 
 test "the green keys are for the column that's being typed over" {
@@ -162,7 +163,7 @@ test "a hint doesn't wipe out another tab's word" {
 
 test "an old ending doesn't wipe out the game that another tab has begun" {
   tab = open_sample()
-  play(tab, "fizzy dizzy fuzzy jazzy tizzy pizza")
+  play(tab, sample_flood)
   move_unheard(tab, other => {
     other.click("Start again")
     play(other, "cabby")
@@ -178,8 +179,8 @@ test "no move in a tab that's behind changes the save" {
   (move, is_over) =
     each(("Lay the reeds", false), ("Hint", false), ("Start again", false), ("Start again", true))
 
-  play(tab, "fizzy")
-  if is_over { play(tab, "dizzy fuzzy jazzy tizzy pizza") } else { spell(tab, "reeds") }
+  play(tab, if is_over { sample_flood } else { "fizzy" })
+  if not is_over { spell(tab, "reeds") }
   if move == "Start again" and not is_over { tab.click("New island") }
   (restarts, line) = each((false, "cabby"), (true, ""), (true, "cabby"))
   move_unheard(tab, other => {
@@ -193,13 +194,13 @@ test "no move in a tab that's behind changes the save" {
 }
 
 test "a damaged game gives way to today's island" {
-  tab = open_old_save(`{"current":{"title":"Bad","laid":["ETHER"]},"best":4}`)
+  tab = open_old_save(OldSave { current: saved_game("Bad", "ETHER"), best: 4 })
   expect shown(tab, "hgroup p").starts_with("Island of") and shown(tab, ".scores dd") == "0|4|0"
 }
 
 test "a flood is warned of, ends the game, and leaves a result to share" {
   tab = open_sample()
-  play(tab, "fizzy dizzy fuzzy jazzy tizzy")
+  play(tab, first_words(sample_flood, 5))
   spell(tab, "pizza")
   expect shown(tab, ".message") == "PIZZA makes no words. A hut would flood!"
   tab.click("Lay the reeds")
@@ -350,10 +351,8 @@ test "a hint that's asked for twice counts once in the copied result" {
   tab.click("Hint")
   tab.click("Hint")
   tab.click("Clear")
-  play(tab, "fizzy dizzy fuzzy jazzy tizzy pizza")
-  tab.click("Copy result")
-  copied = tab.copied() else ""
-  lines = copied.lines()
+  play(tab, sample_flood)
+  lines = copy_result(tab)
   expect lines.size == 8 and lines[1] == "Sample: 5 weeks dry, with 1 hint"
   expect lines[2] == "🟩🟫🟫🟫🟫" and lines[7] == "🟫🟦🟦🟦🟦"
 }
@@ -372,7 +371,7 @@ test "Enter lays a clicked word, but on a focused button it only presses that" {
 
 test "Enter lays a clicked word on an island that has just been built" {
   tab = open_sample()
-  play(tab, "fizzy dizzy fuzzy jazzy tizzy pizza")
+  play(tab, sample_flood)
   tab.click("Build another island")
   for letter in "CABBY".chars { tab.click("{letter}") }
   tab.press("enter")
@@ -409,10 +408,8 @@ test "POPUP makes PEE, and HONED is accepted" {
 
 // When this was saved, PIZZA made no word of the first column.
 test "a game that was saved before the lists grew is rescored, and keeps its best scores" {
-  tab = open_tab("/")
-  game = `{"title":"Old","laid":["ABOUT","ELECT","EAGLE","PIZZA"]}`
-  tab.store(:local, "reeds", `{"current":` + game + `,"best":7,"best_unaided":3}`)
-  tab.reload()
+  current = saved_game("Old", "ABOUT ELECT EAGLE PIZZA")
+  tab = open_old_save(OldSave { current, best: 7, best_unaided: 3 })
   expect shown(tab, ".harvest").starts_with("PEE") and shown(tab, ".scores dd") == "1|7|3"
 }
 

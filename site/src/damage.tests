@@ -1,15 +1,10 @@
 // What's left of the almanac when one of its games has been edited by hand.
-import test_tabs { BrowserTab, css, open_tab }
-import ./helpers { choose, go_to, good_line, layers_of, play, poor_line, read_almanac, shown }
+import test_tabs { css, open_tab }
+import ./helpers {
+  choose, edit_save, go_to, good_line, layers_of, play, poor_line, read_almanac, shown,
+}
 
 with test_tabs
-
-fn edit_save(tab: BrowserTab, was: Str, now: Str) {
-  save = tab.stored(:local, "almanac") else panic("nothing is saved")
-  expect save.contains(was)
-  tab.store(:local, "almanac", save.replace(was, now))
-  tab.reload()
-}
 
 test "a game that isn't legal is set aside alone, and its hint still counts" {
   set_time_limit(120s)

@@ -1,6 +1,8 @@
 // Which island the page loads on, and what midnight does. The clock starts on 2027-03-01 at 09:00.
 import test_tabs { css, open_tab, wait }
-import ./helpers { choose, layers_of, open_old_save, play, poor_line, shown, spell }
+import ./helpers {
+  OldSave, choose, layers_of, open_old_save, play, poor_line, saved_game, shown, spell,
+}
 
 with test_tabs
 
@@ -56,8 +58,8 @@ test "an ending offers today's island from midnight on" {
 }
 
 test "an old save opens on its game, however old, and the next day is a new one" {
-  game = `{"title":"Drifting island 42","laid":["HEXES","BLIND","EASEL","MOCHA"]}`
-  tab = open_old_save(`{"current":` + game + "}")
+  current = saved_game("Drifting island 42", "HEXES BLIND EASEL MOCHA")
+  tab = open_old_save(OldSave { current })
   expect layers_of(tab) == "BLIND EASEL MOCHA"
   tab.reload()
   expect layers_of(tab) == "BLIND EASEL MOCHA"

@@ -1,10 +1,10 @@
 // When a feather is earned, and what the page says of it.
 import test_tabs { BrowserTab, css, open_blank_tab, open_tab, wait }
-import ./helpers { choose, good_line, open_old_save, play, poor_line, shown, spell }
+import ./helpers {
+  OldSave, choose, first_words, good_line, open_old_save, play, poor_line, saved_game, shown, spell,
+}
 
 with test_tabs
-
-const nine_words = "mocha egret geode apron reign riser elope recap agate"
 
 fn note(tab: BrowserTab) -> Text { shown(tab, ".feather-note") }
 
@@ -17,7 +17,7 @@ fn is_celebrating(tab: BrowserTab) -> Bool {
 test "the feather is counted down to, comes with the tenth word, and play goes on" {
   tab = open_tab("/")
   expect note(tab) == "Feather in 10 more weeks"
-  play(tab, nine_words)
+  play(tab, first_words(good_line, 9))
   expect note(tab) == "Feather in 1 more week" and not is_celebrating(tab)
   play(tab, "tamer")
   expect note(tab) == "Feather earned" and is_celebrating(tab)
@@ -31,7 +31,7 @@ test "the feather is counted down to, comes with the tenth word, and play goes o
 
 test "only the tab that lays the tenth word celebrates" {
   (tab, other) = (open_tab("/"), open_tab("/"))
-  play(other, nine_words)
+  play(other, first_words(good_line, 9))
   play(tab, "tamer")
   expect is_celebrating(tab) and not is_celebrating(other) and note(other) == "Feather earned"
 }
@@ -61,7 +61,7 @@ test "the tenth word has to come before the player's own midnight" {
   tab = open_blank_tab()
   tab.set_time_zone("Asia/Kathmandu")
   tab.visit("/")
-  play(tab, nine_words)
+  play(tab, first_words(good_line, 9))
 
   // It was 14:45 there when the page opened.
   is_late = each(false, true)
@@ -73,8 +73,8 @@ test "the tenth word has to come before the player's own midnight" {
 }
 
 test "an old save that already has ten weeks gets no feather, then or later" {
-  laid = "BLEAK RASPS OVOID {good_line.upper_ascii()}".replace(" ", `","`)
-  tab = open_old_save(`{"current":{"title":"Island of 2027-03-01","laid":["` + laid + `"]}}`)
+  current = saved_game("Island of 2027-03-01", "BLEAK RASPS OVOID {good_line}")
+  tab = open_old_save(OldSave { current })
   expect note(tab) == ""
   play(tab, "fizzy")
   expect shown(tab, ".scores dd") == "11|11|11" and note(tab) == ""

@@ -1,31 +1,20 @@
 // Hint finishes the word that the player has begun. The numbered cases are its ticket's.
-import test_tabs { BrowserTab, css, open_tab }
-import ./helpers { choose, go_to, layers_of, move_unheard, play, read_almanac, shown, spell }
+import test_tabs { css, open_tab }
+import ./helpers {
+  AlmanacSave, SavedTries, ask_for_hint, choose, edit_save, expect_hint, first_words, go_to,
+  good_line, hint_line, layers_of, move_unheard, open_almanac_save, play, read_almanac, saved_game,
+  shown, slots, spell,
+}
 
 with test_tabs
 
 const one_week_one_hint: List<Text> = ["0|0", "Island of 2027-03-01 1 week dry, 1 hint, afloat"]
 
-fn ask(tab: BrowserTab, letters: Str) {
-  spell(tab, letters)
-  tab.click("Hint")
-}
-
-fn slots(tab: BrowserTab) -> Text { tab.texts(css(".typed .bundle text")).join("") }
-
-fn line_for(word: Str, column: Int) -> Text {
-  "Hint: {word} lifts column {column}, the most endangered."
-}
-
-fn expect_named(tab: BrowserTab, word: Str, column: Int) {
-  expect slots(tab) == word and shown(tab, ".advice") == line_for(word, column)
-}
-
 test "case 1: Hint finishes a word without laying it, and ends the unaided run" {
   tab = open_tab("/")
   island = tab.attribute(css(".scene"), "aria-label")
-  ask(tab, "fl")
-  expect_named(tab, "FLORA", 1)
+  ask_for_hint(tab, "fl")
+  expect_hint(tab, "FLORA", 1)
   expect shown(tab, ".scores dd") == "0|0|0"
   expect tab.attribute(css(".scene"), "aria-label") == island
   tab.press("enter")
@@ -34,30 +23,30 @@ test "case 1: Hint finishes a word without laying it, and ends the unaided run" 
 
 test "case 2: five letters get the usual word, and three presses count as one hint" {
   tab = open_tab("/")
-  ask(tab, "tuli")
-  expect_named(tab, "TULIP", 1)
+  ask_for_hint(tab, "tuli")
+  expect_hint(tab, "TULIP", 1)
   tab.click("Hint")
-  expect_named(tab, "NACHO", 1)
+  expect_hint(tab, "NACHO", 1)
   tab.click("Clear")
-  ask(tab, "fj")
-  expect_named(tab, "FJORD", 1)
+  ask_for_hint(tab, "fj")
+  expect_hint(tab, "FJORD", 1)
   tab.click("Lay the reeds")
   expect read_almanac(tab) == one_week_one_hint
 }
 
 test "case 3: letters that begin no word get the usual one" {
   tab = open_tab("/")
-  ask(tab, "qx")
-  expect_named(tab, "NACHO", 1)
+  ask_for_hint(tab, "qx")
+  expect_hint(tab, "NACHO", 1)
 }
 
 test "case 4: the line stays until Hint is pressed again" {
   set_time_limit(120s)
   tab = open_tab("/")
   play(tab, "mocha egret")
-  ask(tab, "h")
-  expect_named(tab, "HEAVE", 2)
-  line = line_for("HEAVE", 2)
+  ask_for_hint(tab, "h")
+  expect_hint(tab, "HEAVE", 2)
+  line = hint_line("HEAVE", 2)
   for _ in 0..2 { tab.press("backspace") }
   expect slots(tab) == "HEA" and shown(tab, ".advice") == line
   tab.click("Clear")
@@ -68,27 +57,27 @@ test "case 4: the line stays until Hint is pressed again" {
   expect shown(tab, ".advice") == line
   go_to(tab, "42")
   expect tab.count(css(".advice")) == 0
-  ask(tab, "s")
+  ask_for_hint(tab, "s")
   choose(tab, "Today's island")
   expect slots(tab) == "" and shown(tab, ".advice") == line
   tab.click("Hint")
-  expect_named(tab, "GEODE", 2)
+  expect_hint(tab, "GEODE", 2)
   tab.reload()
-  expect shown(tab, ".advice") == line_for("GEODE", 2)
+  expect shown(tab, ".advice") == hint_line("GEODE", 2)
 }
 
 test "case 5: a used word isn't offered" {
   tab = open_tab("/")
-  play(tab, "mocha egret geode apron reign riser elope recap")
-  ask(tab, "eg")
-  expect_named(tab, "EGGED", 2)
+  play(tab, first_words(good_line, 8))
+  ask_for_hint(tab, "eg")
+  expect_hint(tab, "EGGED", 2)
 }
 
 test "case 6: a word is finished for another column, but not if it would lift none" {
   tab = open_tab("/")
   play(tab, "flood")
   for (letters, word) in [("of", "OFTEN"), ("floo", "GECKO")] {
-    ask(tab, letters)
+    ask_for_hint(tab, letters)
     expect slots(tab) == word
     expect shown(tab, ".advice") == "No unused word lifts column 2, but {word} lifts column 3."
     tab.click("Clear")
@@ -100,7 +89,7 @@ test "case 7: with no word to name, the letters stay and the hint counts" {
   tab = open_tab("/")
   play(tab, "fizzy")
   letters = each("OC", "OCEAN")
-  ask(tab, letters.lower_ascii())
+  ask_for_hint(tab, letters.lower_ascii())
   expect shown(tab, ".advice") == "No unused word can lift any column this week."
   expect slots(tab) == letters
   expect read_almanac(tab) == one_week_one_hint
@@ -108,8 +97,8 @@ test "case 7: with no word to name, the letters stay and the hint counts" {
 
 test "the most endangered column and the huts come before the player's letters" {
   tab = open_tab("/")
-  ask(tab, "exc")
-  expect_named(tab, "NACHO", 1)
+  ask_for_hint(tab, "exc")
+  expect_hint(tab, "NACHO", 1)
   tab.click("Clear")
 
   // ABACK would lift column 1, but leave a hut under water on column 3.
@@ -117,22 +106,21 @@ test "the most endangered column and the huts come before the player's letters" 
   tab.click("Hint")
   usual = slots(tab)
   tab.click("Clear")
-  ask(tab, "abac")
-  expect_named(tab, usual, 1)
+  ask_for_hint(tab, "abac")
+  expect_hint(tab, usual, 1)
   expect shown(tab, ".message").ends_with("Everyone stays dry.")
 }
 
 test "a save from before Hint could finish a word shows the line that it did" {
-  tab = open_tab("/")
-  title = `"Island of 2027-03-01"`
-  laid = `["BLEAK","RASPS","OVOID","MOCHA","EGRET"]`
-  game = "\{\"title\":{title},\"laid\":{laid},\"hinted_weeks\":[3]}"
-  tab.store(:local, "almanac", "\{\"islands\":\{{title}:\{\"latest\":{game}}}}")
-  tab.reload()
+  game = saved_game("Island of 2027-03-01", "BLEAK RASPS OVOID MOCHA EGRET", hinted_weeks: [3])
+  tab = open_almanac_save(AlmanacSave {
+    islands: Map.of_pairs([(game.title, SavedTries { latest: game })]),
+  })
+
   spell(tab, "h")
-  expect shown(tab, ".advice") == line_for("GEODE", 2)
+  expect shown(tab, ".advice") == hint_line("GEODE", 2)
   tab.click("Hint")
-  expect_named(tab, "HEAVE", 2)
+  expect_hint(tab, "HEAVE", 2)
 }
 
 test "the line outlasts damage to another island's game" {
@@ -140,28 +128,26 @@ test "the line outlasts damage to another island's game" {
   choose(tab, "A random island")
   play(tab, "cabby")
   choose(tab, "Today's island")
-  ask(tab, "fl")
-  save = tab.stored(:local, "almanac") else panic("nothing is saved")
-  tab.store(:local, "almanac", save.replace(`"CABBY"`, `"CAB"`))
-  tab.reload()
-  expect shown(tab, ".advice") == line_for("FLORA", 1)
+  ask_for_hint(tab, "fl")
+  edit_save(tab, `"CABBY"`, `"CAB"`)
+  expect shown(tab, ".advice") == hint_line("FLORA", 1)
 }
 
 test "a word is finished when the browser can't save" {
   tab = open_tab("/")
   tab.set_storage_full(true)
-  ask(tab, "fl")
-  expect_named(tab, "FLORA", 1)
+  ask_for_hint(tab, "fl")
+  expect_hint(tab, "FLORA", 1)
 }
 
 test "two tabs that ask at once count one hint, and share the later line" {
   tab = open_tab("/")
   watching = open_tab("/")
   spell(watching, "re")
-  move_unheard(tab, other => ask(other, "fl"))
-  ask(tab, "tuli")
-  expect_named(tab, "TULIP", 1)
-  expect slots(watching) == "RE" and shown(watching, ".advice") == line_for("TULIP", 1)
+  move_unheard(tab, other => ask_for_hint(other, "fl"))
+  ask_for_hint(tab, "tuli")
+  expect_hint(tab, "TULIP", 1)
+  expect slots(watching) == "RE" and shown(watching, ".advice") == hint_line("TULIP", 1)
   tab.press("enter")
   expect read_almanac(tab) == one_week_one_hint
 }
@@ -170,12 +156,12 @@ test "Hint in a tab that's behind keeps its letters, and the other tab's line" {
   tab = open_tab("/")
   move_unheard(tab, other => {
     play(other, "mocha egret")
-    ask(other, "h")
+    ask_for_hint(other, "h")
   })
 
-  ask(tab, "fl")
+  ask_for_hint(tab, "fl")
   expect layers_of(tab) == "OVOID MOCHA EGRET"
-  expect slots(tab) == "FL" and shown(tab, ".advice") == line_for("HEAVE", 2)
+  expect slots(tab) == "FL" and shown(tab, ".advice") == hint_line("HEAVE", 2)
 }
 
 test "How to play says that Hint can finish a word" {

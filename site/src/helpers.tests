@@ -1,4 +1,6 @@
-// Steps and questions that the page tests share.
+// Steps and questions that the page tests share. A test's clock starts on 2027-03-01 at 09:00 UTC,
+// so with nothing saved the page opens on BLEAK, RASPS and OVOID.
+import json { Json }
 import test_tabs { BrowserTab, css, open_blank_tab }
 
 // The poor line floods the islands of 2027-02-28 and 2027-03-01 in week 6. The good one keeps the
@@ -6,14 +8,66 @@ import test_tabs { BrowserTab, css, open_blank_tab }
 pub const poor_line = "fizzy jazzy dizzy fuzzy pizza woozy"
 pub const good_line = "mocha egret geode apron reign riser elope recap agate tamer"
 
+// This floods the sample island in week 6.
+pub const sample_flood = "fizzy dizzy fuzzy jazzy tizzy pizza"
+
+pub fn first_words(line: Str, count: Int) -> Text { line.words().list()[..count].join(" ") }
+
+// Opening the page
+
+// These are written as older pages wrote them, and leave out a field that's none. They aren't the
+// rules' own types, since a change to those mustn't change the saves that are tried.
+pub data SavedGame { title: Text, laid: List<Text>, hinted_weeks: List<Int>? }
+
+pub data OldSave {
+  current: SavedGame? = none,
+  best: Int? = none,
+  best_unaided: Int? = none,
+  hinted_earlier: List<Text>? = none,
+}
+
+pub data SavedTries { latest: SavedGame, earned_feather: Bool? = none }
+pub data AlmanacSave { islands: Map<Text, SavedTries>, best: Int? = none }
+
+pub SavedGame is Json
+pub AlmanacSave is Json
+pub OldSave is Json
+
+// The words come oldest first, beginning with the opening's three.
+pub fn saved_game(title: Str, words: Str, hinted_weeks: List<Int>? = none) -> SavedGame {
+  SavedGame { title, laid: words.words().list().map(word => word.upper_ascii()), hinted_weeks }
+}
+
+pub fn store_old_save(tab: BrowserTab, save: OldSave) {
+  tab.store(:local, "reeds", json.encode(save))
+}
+
 // Opens the page with nothing saved but this, from before there was an almanac.
-pub fn open_old_save(save: Str, has_touch: Bool = false) -> BrowserTab {
+pub fn open_old_save(save: OldSave, has_touch: Bool = false) -> BrowserTab {
   tab = open_blank_tab()
   if has_touch { tab.add_touch_screen() }
   tab.store(:local, "almanac", none)
-  tab.store(:local, "reeds", save)
+  store_old_save(tab, save)
   tab.visit("/")
   tab
+}
+
+pub fn open_almanac_save(save: AlmanacSave) -> BrowserTab {
+  tab = open_blank_tab()
+  tab.store(:local, "almanac", json.encode(save))
+  tab.visit("/")
+  tab
+}
+
+// Opens the page on a game of these words. No date or number opens on words of a test's choosing,
+// so they have to come from a save. An old save is the simplest, since the page opens on its game
+// whatever the date. The title is no place's, so "Start again" goes back to the first three words.
+pub fn open_on(words: Str, has_touch: Bool = false) -> BrowserTab {
+  open_old_save(OldSave { current: saved_game("Sample", words) }, has_touch: has_touch)
+}
+
+pub fn open_sample(has_touch: Bool = false) -> BrowserTab {
+  open_on("ETHER TENSE ABOUT", has_touch: has_touch)
 }
 
 // A first visit, on a touch screen of this size.
@@ -25,13 +79,7 @@ pub fn open_phone(width: Int, height: Int) -> BrowserTab {
   tab
 }
 
-// Opens the page on a game of these words, oldest first.
-pub fn open_on(words: Str) -> BrowserTab {
-  laid = words.replace(" ", `","`)
-  open_old_save(`{"current":{"title":"Sample","laid":["` + laid + `"]}}`)
-}
-
-pub fn open_sample() -> BrowserTab { open_on("ETHER TENSE ABOUT") }
+// Steps
 
 pub fn spell(tab: BrowserTab, word: Str) {
   for letter in word.chars { tab.press("{letter}") }
@@ -42,6 +90,11 @@ pub fn play(tab: BrowserTab, line: Str) {
     spell(tab, word)
     tab.press("enter")
   }
+}
+
+pub fn ask_for_hint(tab: BrowserTab, letters: Str) {
+  spell(tab, letters)
+  tab.click("Hint")
 }
 
 // Presses one of the buttons behind "New island".
@@ -55,6 +108,38 @@ pub fn go_to(tab: BrowserTab, entry: Str) {
   tab.click("Almanac")
   tab.type("Go to a date or a number", entry)
   tab.press("enter")
+}
+
+// Both tabs act at once: `other` moves, and its save lands before `tab` hears of it.
+pub fn move_unheard(tab: BrowserTab, move: fn(BrowserTab)) {
+  other = open_blank_tab(browser: "other")
+  for key in ["reeds", "almanac"] { other.store(:local, key, tab.stored(:local, key)) }
+  other.visit("/")
+  move(other)
+  tab.store(:local, "almanac", other.stored(:local, "almanac"), is_heard: false)
+}
+
+// Changes the almanac's save as someone might by hand, and reloads.
+pub fn edit_save(tab: BrowserTab, was: Str, now: Str) {
+  save = tab.stored(:local, "almanac") else panic("nothing is saved")
+  expect save.contains(was)
+  tab.store(:local, "almanac", save.replace(was, now))
+  tab.reload()
+}
+
+// Questions
+
+pub fn shown(tab: BrowserTab, selector: Str) -> Text { tab.texts(css(selector)).join("|") }
+
+// The letters in the slots.
+pub fn slots(tab: BrowserTab) -> Text { tab.texts(css(".typed .bundle text")).join("") }
+
+// The three layers on show, oldest first.
+pub fn layers_of(tab: BrowserTab) -> Text {
+  letters = tab.texts(css(".layer text"))
+  [2, 1, 0]
+    .map(depth => [0, 1, 2, 3, 4].map(column => letters[column * 3 + depth]).join(""))
+    .join(" ")
 }
 
 // The two streaks, and then a line for each row, which ends in a star if it has a feather.
@@ -71,21 +156,17 @@ pub fn read_almanac(tab: BrowserTab) -> List<Text> {
   [streaks] + lines
 }
 
-// Both tabs act at once: `other` moves, and its save lands before `tab` hears of it.
-pub fn move_unheard(tab: BrowserTab, move: fn(BrowserTab)) {
-  other = open_blank_tab(browser: "other")
-  for key in ["reeds", "almanac"] { other.store(:local, key, tab.stored(:local, key)) }
-  other.visit("/")
-  move(other)
-  tab.store(:local, "almanac", other.stored(:local, "almanac"), is_heard: false)
+// Presses "Copy result", and returns the lines that were copied.
+pub fn copy_result(tab: BrowserTab) -> List<Text> {
+  tab.click("Copy result")
+  (tab.copied() else "").lines().map(line => "{line}")
 }
 
-pub fn shown(tab: BrowserTab, selector: Str) -> Text { tab.texts(css(selector)).join("|") }
+// The word that Hint has put in the slots, and its line, for the most endangered column.
+pub fn expect_hint(tab: BrowserTab, word: Str, column: Int) {
+  expect slots(tab) == word and shown(tab, ".advice") == hint_line(word, column)
+}
 
-// The three layers on show, oldest first.
-pub fn layers_of(tab: BrowserTab) -> Text {
-  letters = tab.texts(css(".layer text"))
-  [2, 1, 0]
-    .map(depth => [0, 1, 2, 3, 4].map(column => letters[column * 3 + depth]).join(""))
-    .join(" ")
+pub fn hint_line(word: Str, column: Int) -> Text {
+  "Hint: {word} lifts column {column}, the most endangered."
 }

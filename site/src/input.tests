@@ -1,6 +1,6 @@
 // Where the focus goes, and what that does to Enter and to the page's scrolling.
 import test_tabs { BrowserTab, css, open_tab }
-import ./helpers { good_line, layers_of, open_sample, play, shown, spell }
+import ./helpers { good_line, layers_of, open_sample, play, sample_flood, shown, slots, spell }
 
 with test_tabs
 
@@ -32,7 +32,7 @@ fn take_detour(tab: BrowserTab, detour: Detour, push: fn(Str)) {
       ["Almanac", css(".row-link")]
     }
     :flood => {
-      play(tab, "fizzy dizzy fuzzy jazzy tizzy pizza")
+      play(tab, sample_flood)
       ["Build another island"]
     }
     :again => {
@@ -40,7 +40,7 @@ fn take_detour(tab: BrowserTab, detour: Detour, push: fn(Str)) {
       ["New island", "Start again"]
     }
     :again_after_flood => {
-      play(tab, "fizzy dizzy fuzzy jazzy tizzy pizza")
+      play(tab, sample_flood)
       ["Start again"]
     }
     :hint => ["Hint", "Clear"]
@@ -127,7 +127,7 @@ test "an Enter that's held to close a dialog lays nothing, and the next one does
   for _ in 0..3 { tab.key_repeat("enter") }
   tab.key_up("enter")
   expect tab.count(css("dialog")) == 0 and shown(tab, ".scores dd") == "0|0|0"
-  expect shown(tab, ".typed .bundle text") == "M|O|C|H|A"
+  expect slots(tab) == "MOCHA"
   tab.press("enter")
   expect shown(tab, ".scores dd") == "1|1|1"
 }

@@ -1,15 +1,13 @@
 // What fits in the window, and whether the lines under the slots can be read.
-import json
 import test_tabs { BoundingBox, BrowserTab, css, open_tab }
 import time { Date }
 import ./helpers {
-  choose, go_to, good_line, poor_line, layers_of, open_old_save, open_on, open_phone, open_sample,
-  play, shown, spell,
+  OldSave, choose, go_to, good_line, layers_of, open_old_save, open_on, open_phone, open_sample,
+  play, poor_line, saved_game, shown, spell,
 }
 import ./rules/game { Game }
 import ./rules/hint
 import ./rules/island { Island }
-import ./rules/progress { OldSave }
 import ./rules/words { listed }
 
 with test_tabs
@@ -106,8 +104,7 @@ fn expect_page_fits(tab: BrowserTab) {
 
 test "the page fits every common window, with the longest messages" {
   set_time_limit(120s)
-  sample = `{"current":{"title":"Sample","laid":["ETHER","TENSE","ABOUT"]}}`
-  tab = open_old_save(sample, has_touch: each(false, true))
+  tab = open_sample(has_touch: each(false, true))
 
   // The hint then has to say that it has passed over the worst column.
   play(tab, "clean")
@@ -120,8 +117,7 @@ test "the page fits every common window, with the longest messages" {
 test "the page fits every common window, beside a feather's note or a try's number" {
   set_time_limit(120s)
   best = each(0, 1000)
-  save = json.encode(OldSave { best, best_unaided: best })
-  tab = open_old_save(save, has_touch: each(false, true))
+  tab = open_old_save(OldSave { best, best_unaided: best }, has_touch: each(false, true))
   expect shown(tab, ".scores dd") == "0|{best}|{best}"
   for step in ["the countdown", "the feather", "a second try"] {
     if step == "the feather" { play(tab, good_line) }
@@ -148,9 +144,10 @@ test "the page and its longest ending fit every common window, with scores of an
 
   // The ending is longest for a retry, and has a fourth button if it's not today's island.
   title = "Island of 2027-02-28"
-  current = Game { title, laid: home.used, hinted_weeks: List.filled_by(weeks, at => at + 1) }
+  current =
+    saved_game(title, home.used.join(" "), hinted_weeks: List.filled_by(weeks, at => at + 1))
   save = OldSave { current, best: weeks, best_unaided: weeks, hinted_earlier: [title] }
-  tab = open_old_save(json.encode(save), has_touch: each(false, true))
+  tab = open_old_save(save, has_touch: each(false, true))
   tab.click("Hint")
   expect shown(tab, ".scores dd") == "{weeks}|{weeks}|{weeks}"
   expect_page_fits(tab)
@@ -227,7 +224,7 @@ fn expect_notices_clear(tab: BrowserTab, count: Int, needed: Str) {
 test "notices are in view and cover nothing that's needed, in every common window" {
   set_time_limit(120s)
   needed = ".slot, .messages, .below section button, .scores, .tools"
-  tab = open_old_save("\{}", has_touch: each(false, true))
+  tab = open_old_save(OldSave {}, has_touch: each(false, true))
   for number in 1..=6 {
     go_to(tab, "{number}")
     play(tab, "fizzy")

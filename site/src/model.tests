@@ -2,7 +2,7 @@
 // That's written from README.md, and must share no code with rules/, or a slip would be in both.
 import random
 import test_tabs { BrowserTab, css, open_tab, wait }
-import ./helpers { choose, go_to, good_line, layers_of, play, read_almanac, shown, spell }
+import ./helpers { choose, go_to, good_line, layers_of, play, read_almanac, shown, slots, spell }
 
 with test_tabs
 
@@ -200,7 +200,7 @@ fn expect_draft(tab: BrowserTab, island: Model, typed: Str, has_just_earned: Boo
     expect tab.count(css(".trouble")) == if onward.is_empty() { 1 } else { 0 }
   }
 
-  expect tab.texts(css(".typed .bundle text")).join("") == typed
+  expect slots(tab) == typed
   expect tab.texts(css(".outlook")) == places.map(column => if column < at {
     "{island.would_read(column, typed[column])} → {island.would_float(column, typed[column])}"
   } else {
@@ -233,7 +233,7 @@ fn take_hint(tab: BrowserTab, edit player: Player, typed: Str) -> Text? {
   player.helped_on.push(player.title)
   island = player.now
   worst = island.by_danger()[0]
-  word = tab.texts(css(".typed .bundle text")).join("")
+  word = slots(tab)
   (column, answers) = island.first_lifted(island.hint_choices(typed)) else {
     player.advice = "No unused word can lift any column this week."
     expect shown(tab, ".advice") == player.advice and word == typed

@@ -1,7 +1,8 @@
 // Each island's own game, starting it again, and what's carried over from an old save.
 import test_tabs { css, open_tab }
 import ./helpers {
-  choose, good_line, layers_of, move_unheard, open_old_save, play, poor_line, shown, spell,
+  OldSave, choose, good_line, layers_of, move_unheard, open_old_save, play, poor_line, saved_game,
+  shown, spell, store_old_save,
 }
 
 with test_tabs
@@ -90,8 +91,8 @@ test "choosing an island doesn't lose the word that another tab has just laid on
 
 // The lists have grown since this was saved, and its day now opens on other words.
 test "an old save's game is its island's first try, and the next is on the island as it is now" {
-  game = `{"title":"Island of 2027-03-01","laid":["ETHER","TENSE","ABOUT","CABBY"]}`
-  tab = open_old_save(`{"current":` + game + `,"best":7,"best_unaided":3}`)
+  current = saved_game("Island of 2027-03-01", "ETHER TENSE ABOUT CABBY")
+  tab = open_old_save(OldSave { current, best: 7, best_unaided: 3 })
   expect shown(tab, "hgroup p") == "Island of 2027-03-01" and layers_of(tab) == "TENSE ABOUT CABBY"
   choose(tab, "Start again")
   tab.reload()
@@ -102,7 +103,7 @@ test "an old save's game is its island's first try, and the next is on the islan
 test "a tab that's still running the old page can't wipe out the almanac" {
   tab = open_tab("/")
   play(tab, "mocha")
-  tab.store(:local, "reeds", `{"current":{"title":"Sample","laid":["ETHER","TENSE","ABOUT"]}}`)
+  store_old_save(tab, OldSave { current: saved_game("Sample", "ETHER TENSE ABOUT") })
   tab.reload()
   expect layers_of(tab) == "RASPS OVOID MOCHA"
 }

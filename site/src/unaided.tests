@@ -1,22 +1,24 @@
 // What a hint does to "Best unaided" and to the ending, in later games on the same island.
-import test_tabs { BrowserTab, css, open_tab, wait }
-import ./helpers { choose, move_unheard, open_sample, play, shown }
+import test_tabs { BrowserTab, open_tab, wait }
+import ./helpers {
+  OldSave, choose, copy_result, move_unheard, open_old_save, open_sample, play, sample_flood,
+  saved_game, shown, slots,
+}
 
 with test_tabs
 
 // Returns the ending's heading, which the copied result has to end its second line with.
 fn play_to_flood(tab: BrowserTab) -> Text {
-  play(tab, "fizzy dizzy fuzzy jazzy tizzy pizza jiffy puffy huffy")
+  play(tab, "{sample_flood} jiffy puffy huffy")
   outcome = shown(tab, ".ending h2")
-  tab.click("Copy result")
-  expect (tab.copied() else "").lines()[1] == "{shown(tab, "hgroup p")}: {outcome}"
+  expect copy_result(tab)[1] == "{shown(tab, "hgroup p")}: {outcome}"
   outcome
 }
 
 test "a hinted word isn't unaided when it's typed on a later try" {
   tab = open_tab("/")
   tab.click("Hint")
-  word = tab.texts(css(".typed .bundle text")).join("").lower_ascii()
+  word = slots(tab).lower_ascii()
   tab.press("enter")
   choose(tab, "A random island")
   tab.reload()
@@ -85,24 +87,18 @@ test "a hint with no word to name ends an unaided run" {
   expect shown(tab, ".scores dd") == "3|3|2"
 }
 
-// This is all that a save had before islands were remembered.
-fn open_hinted_save(laid: Str) -> BrowserTab {
-  tab = open_tab("/")
-  game = `{"title":"Island of 2027-03-01","laid":` + laid + `,"hinted_weeks":[1]}`
-  tab.store(:local, "reeds", `{"current":` + game + `,"best":0,"best_unaided":0}`)
-  tab.reload()
-  tab
-}
-
+// A save from before islands were remembered has no `hinted_earlier`.
 test "a hint in an older save counts against its island" {
-  tab = open_hinted_save(`["ETHER","TENSE","ABOUT","CABBY"]`)
+  current = saved_game("Island of 2027-03-01", "ETHER TENSE ABOUT CABBY", hinted_weeks: [1])
+  tab = open_old_save(OldSave { current, best: 0, best_unaided: 0 })
   choose(tab, "Start again")
   expect play_to_flood(tab).ends_with(" dry, with 0 hints, after hints on an earlier try")
   expect shown(tab, ".scores dd").ends_with("|0")
 }
 
 test "a hint counts against its island even when its game is set aside" {
-  tab = open_hinted_save(`["ETHER","TENSE","ZZZZZ"]`)
+  current = saved_game("Island of 2027-03-01", "ETHER TENSE ZZZZZ", hinted_weeks: [1])
+  tab = open_old_save(OldSave { current, best: 0, best_unaided: 0 })
   first_move = each("a word", "a hint", "another island")
   if first_move == "a hint" {
     tab.click("Hint")
