@@ -1,9 +1,9 @@
-// The ticket's cases for the almanac, each from 2027-03-01 at 09:00.
+// The almanac's streaks, its rows and its field.
 import test_tabs { css, open_tab, wait }
 import time { Date }
 import ./helpers {
-  AlmanacSave, OldSave, SavedTries, choose, copy_result, first_words, go_to, good_line, layers_of,
-  open_almanac_save, open_old_save, play, poor_line, read_almanac, saved_game, shown, slots, spell,
+  AlmanacSave, OldSave, SavedTries, choose, go_to, good_line, layers_of, open_almanac_save,
+  open_old_save, play, read_almanac, saved_game, shown, slots, spell,
 }
 
 with test_tabs
@@ -15,7 +15,7 @@ test "an empty almanac says how to fill it" {
   expect tab.is_visible("Lay a word, and its island will be listed here.")
 }
 
-test "case 1: a friend's island is reached by its number, and today's is kept" {
+test "a friend's island is reached by its number, and today's is kept" {
   tab = open_tab("/")
   play(tab, "mocha egret")
   tab.click("Hint")
@@ -36,33 +36,7 @@ test "case 1: a friend's island is reached by its number, and today's is kept" {
   ]
 }
 
-test "case 2: a second try earns no feather" {
-  tab = open_tab("/")
-  play(tab, poor_line)
-  choose(tab, "Today's island")
-  expect tab.count(css(".ending")) == 1
-  choose(tab, "Start again")
-  play(tab, good_line)
-  expect shown(tab, "hgroup p") == "Island of 2027-03-01, try 2"
-  expect shown(tab, ".scores dd") == "10|10|10"
-  expect read_almanac(tab)
-    == ["0|0", "Island of 2027-03-01 5 weeks dry, 0 hints, flooded 2 tries, 10 weeks at most"]
-}
-
-test "case 3: a try that's left afloat is given up, and its hint still counts" {
-  tab = open_tab("/")
-  play(tab, "mocha")
-  tab.click("Hint")
-  choose(tab, "Start again")
-  play(tab, poor_line)
-  expect copy_result(tab)[1]
-    == "Island of 2027-03-01, try 2: 5 weeks dry, with 0 hints, after hints on an earlier try"
-  expect shown(tab, ".scores dd") == "5|5|1"
-  expect read_almanac(tab)
-    == ["0|0", "Island of 2027-03-01 1 week dry, 1 hint, given up 2 tries, 5 weeks at most"]
-}
-
-test "case 4: feathers make a streak, which lasts a day without play" {
+test "feathers make a streak, which lasts a day without play" {
   set_time_limit(120s)
   tab = open_tab("/")
   tab.click("Hint")
@@ -85,22 +59,7 @@ test "case 4: feathers make a streak, which lasts a day without play" {
   }
 }
 
-test "case 5: a tenth word after midnight earns no feather, and keeps the page on its island" {
-  set_time_limit(120s)
-  tab = open_tab("/")
-  play(tab, first_words(good_line, 9))
-  wait(24h)
-  play(tab, "tamer")
-  expect read_almanac(tab) == ["0|0", "Island of 2027-03-01 10 weeks dry, 0 hints, afloat"]
-  tab.reload()
-  expect shown(tab, "hgroup p") == "Island of 2027-03-01"
-  go_to(tab, "2027-02-28")
-  play(tab, poor_line)
-  tab.click("Today's island")
-  expect shown(tab, "hgroup p") == "Island of 2027-03-02"
-}
-
-test "case 6: the field refuses with a reason, and changes nothing" {
+test "the field refuses with a reason, and changes nothing" {
   tab = open_tab("/")
   spell(tab, "mo")
   tab.click("Almanac")
@@ -124,7 +83,7 @@ test "case 6: the field refuses with a reason, and changes nothing" {
   expect shown(tab, "hgroup p") == "Island of 2027-03-01" and tab.stored(:local, "almanac") is none
 }
 
-test "case 6: the rows are in order, and lead to their islands" {
+test "the rows are in order, and lead to their islands" {
   tab = open_tab("/")
   for entry in ["42", "2027-02-28", "7", "2027-03-01"] {
     go_to(tab, entry)
@@ -139,7 +98,7 @@ test "case 6: the rows are in order, and lead to their islands" {
   expect layers_of(tab) == "ROANS AIRED FIZZY" and tab.count(css("dialog")) == 0
 }
 
-test "case 7: an old save keeps its scores and hints, and can still earn its feather" {
+test "an old save keeps its scores and hints, and can still earn its feather" {
   tab = open_old_save(OldSave {
     current: saved_game("Island of 2027-03-01", "BLEAK RASPS OVOID MOCHA", hinted_weeks: [1]),
     best: 7,
@@ -177,7 +136,7 @@ fn large_save() -> AlmanacSave {
 }
 
 // A test's clock is simulated, so the speed at this size is measured by hand.
-test "case 8: a thousand islands are kept, and the almanac still fits a phone" {
+test "a thousand islands are kept, and the almanac still fits a phone" {
   set_time_limit(120s)
   tab = open_almanac_save(large_save())
   tab.resize(375, 667)

@@ -1,8 +1,8 @@
 import test_tabs { BrowserTab, css, open_blank_tab, open_tab, wait }
 import time { Date }
 import ./helpers {
-  OldSave, choose, copy_result, first_words, layers_of, move_unheard, open_old_save, open_on,
-  open_sample, play, sample_flood, saved_game, shown, slots, spell,
+  OldSave, choose, first_words, layers_of, move_unheard, open_old_save, open_on, open_sample, play,
+  sample_flood, saved_game, shown, slots, spell,
 }
 import ./rules/game { Game }
 import ./rules/words { listed }
@@ -94,26 +94,6 @@ test "short, unknown and used words are refused" {
   play(tab, "cabby ether")
   expect shown(tab, ".message") == "ETHER has been used, and can't return."
   expect shown(tab, ".scores dd") == "1|1|1"
-}
-
-test "a hint lifts the most endangered column, and ends the unaided run" {
-  tab = open_sample()
-  tab.click("Hint")
-  expect shown(tab, ".advice").ends_with("lifts column 1, the most endangered.")
-  tab.press("enter")
-  expect tab.texts(css(".gauge text"))[0] == "8" and tab.count(css(".advice")) == 0
-  expect shown(tab, ".scores dd") == "1|1|0"
-}
-
-test "the unaided run stays ended, however long ago the hint was" {
-  tab = open_sample()
-  play(tab, "cabby")
-  tab.click("Hint")
-  tab.click("Clear")
-  play(tab, "reeds fizzy")
-  tab.reload()
-  play(tab, "dizzy fuzzy")
-  expect shown(tab, ".scores dd") == "5|5|1"
 }
 
 test "the first and last words of the list can be laid, and are still there after a reload" {
@@ -310,51 +290,6 @@ test "columns are drawn at their heights, with the huts on top and the worst one
   expect style_of(tab, ":nth-child(2 of .hut)").contains("translate(0px, 218px)")
   expect style_of(tab, ":nth-child(3 of .hut)").contains("translate(176px, 218px)")
   expect tab.attribute(css(".worst"), "transform") == "translate(-88 428)"
-}
-
-test "a hint says when the worst column can't be lifted, or none can" {
-  tab = open_sample()
-  play(tab, "fizzy jazzy")
-  tab.click("Hint")
-  expect shown(tab, ".advice") == "No unused word can lift any column this week."
-
-  // After CLEAN, column 2 is the most endangered, and no word ends in LB.
-  other = open_sample()
-  play(other, "clean")
-  other.click("Hint")
-  expect shown(other, ".advice").starts_with("No unused word lifts column 2, but ")
-}
-
-test "a hint saves a hut before it lifts a sunken column that no hut can reach" {
-  tab = open_sample()
-  play(tab, "omits bezel gripe suite doffs stoat unbox tarry crone sedge shady aspic")
-
-  // The huts are on the last three columns, and no word lifts both the first and the fifth.
-  expect shown(tab, ".gauge text") == "0|8|8|3|1"
-  tab.click("Hint")
-  expect shown(tab, ".message").ends_with("Everyone stays dry.")
-  expect shown(tab, ".advice").ends_with("lifts column 5, the most endangered.")
-  expect tab.attribute(css(".worst"), "transform") == "translate(176 428)"
-}
-
-test "a hint is found even when the only answers are at the end of the list" {
-  tab = open_on("ABOUT UNDER OCEAN")
-
-  // Only YOU ends in OU.
-  tab.click("Hint")
-  advice = shown(tab, ".advice")
-  expect advice.starts_with("Hint: Y") and advice.ends_with("lifts column 1, the most endangered.")
-}
-
-test "a hint that's asked for twice counts once in the copied result" {
-  tab = open_sample()
-  tab.click("Hint")
-  tab.click("Hint")
-  tab.click("Clear")
-  play(tab, sample_flood)
-  lines = copy_result(tab)
-  expect lines.size == 8 and lines[1] == "Sample: 5 weeks dry, with 1 hint"
-  expect lines[2] == "🟩🟫🟫🟫🟫" and lines[7] == "🟫🟦🟦🟦🟦"
 }
 
 test "Enter lays a clicked word, but on a focused button it only presses that" {

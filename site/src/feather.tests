@@ -1,7 +1,8 @@
 // When a feather is earned, and what the page says of it.
 import test_tabs { BrowserTab, css, open_blank_tab, open_tab, wait }
 import ./helpers {
-  OldSave, choose, first_words, good_line, open_old_save, play, poor_line, saved_game, shown, spell,
+  OldSave, choose, first_words, go_to, good_line, open_old_save, play, poor_line, read_almanac,
+  saved_game, shown, spell,
 }
 
 with test_tabs
@@ -70,6 +71,21 @@ test "the tenth word has to come before the player's own midnight" {
   play(tab, "tamer")
   expect shown(tab, ".scores dd") == "10|10|10" and is_celebrating(tab) == not is_late
   expect note(tab) == if is_late { "" } else { "Feather earned" }
+}
+
+test "a tenth word after midnight earns no feather, and keeps the page on its island" {
+  set_time_limit(120s)
+  tab = open_tab("/")
+  play(tab, first_words(good_line, 9))
+  wait(24h)
+  play(tab, "tamer")
+  expect read_almanac(tab) == ["0|0", "Island of 2027-03-01 10 weeks dry, 0 hints, afloat"]
+  tab.reload()
+  expect shown(tab, "hgroup p") == "Island of 2027-03-01"
+  go_to(tab, "2027-02-28")
+  play(tab, poor_line)
+  tab.click("Today's island")
+  expect shown(tab, "hgroup p") == "Island of 2027-03-02"
 }
 
 test "an old save that already has ten weeks gets no feather, then or later" {

@@ -1,8 +1,8 @@
 // Each island's own game, starting it again, and what's carried over from an old save.
 import test_tabs { css, open_tab }
 import ./helpers {
-  OldSave, choose, good_line, layers_of, move_unheard, open_old_save, play, poor_line, saved_game,
-  shown, spell, store_old_save,
+  OldSave, choose, copy_result, good_line, layers_of, move_unheard, open_old_save, play, poor_line,
+  read_almanac, saved_game, shown, spell, store_old_save,
 }
 
 with test_tabs
@@ -47,6 +47,32 @@ test "only a try that has a word can be started again" {
   }
 
   expect shown(tab, "hgroup p") == "Island of 2027-03-01, try 3"
+}
+
+test "a second try earns no feather" {
+  tab = open_tab("/")
+  play(tab, poor_line)
+  choose(tab, "Today's island")
+  expect tab.count(css(".ending")) == 1
+  choose(tab, "Start again")
+  play(tab, good_line)
+  expect shown(tab, "hgroup p") == "Island of 2027-03-01, try 2"
+  expect shown(tab, ".scores dd") == "10|10|10"
+  expect read_almanac(tab)
+    == ["0|0", "Island of 2027-03-01 5 weeks dry, 0 hints, flooded 2 tries, 10 weeks at most"]
+}
+
+test "a try that's left afloat is given up, and its hint still counts" {
+  tab = open_tab("/")
+  play(tab, "mocha")
+  tab.click("Hint")
+  choose(tab, "Start again")
+  play(tab, poor_line)
+  expect copy_result(tab)[1]
+    == "Island of 2027-03-01, try 2: 5 weeks dry, with 0 hints, after hints on an earlier try"
+  expect shown(tab, ".scores dd") == "5|5|1"
+  expect read_almanac(tab)
+    == ["0|0", "Island of 2027-03-01 1 week dry, 1 hint, given up 2 tries, 5 weeks at most"]
 }
 
 test "each tab stays on its own island, and neither loses the other's words" {

@@ -15,6 +15,17 @@ fn play_to_flood(tab: BrowserTab) -> Text {
   outcome
 }
 
+test "the unaided run stays ended, however long ago the hint was" {
+  tab = open_sample()
+  play(tab, "cabby")
+  tab.click("Hint")
+  tab.click("Clear")
+  play(tab, "reeds fizzy")
+  tab.reload()
+  play(tab, "dizzy fuzzy")
+  expect shown(tab, ".scores dd") == "5|5|1"
+}
+
 test "a hinted word isn't unaided when it's typed on a later try" {
   tab = open_tab("/")
   tab.click("Hint")
