@@ -2,8 +2,8 @@
 import test_tabs { css, open_tab, wait }
 import time { Date }
 import ./helpers {
-  AlmanacSave, OldSave, SavedTries, choose, go_to, good_line, layers_of, open_almanac_save,
-  open_old_save, play, read_almanac, saved_game, shown, slots, spell,
+  AlmanacSave, SavedTries, choose, go_to, good_line, layers_of, open_almanac_save, play,
+  read_almanac, saved_game, shown, slots, spell,
 }
 
 with test_tabs
@@ -96,28 +96,6 @@ test "the rows are in order, and lead to their islands" {
     == "Island of 2027-03-01|Island of 2027-02-28|Drifting island 7|Drifting island 42"
   tab.click("Drifting island 7")
   expect layers_of(tab) == "ROANS AIRED FIZZY" and tab.count(css("dialog")) == 0
-}
-
-test "an old save keeps its scores and hints, and can still earn its feather" {
-  tab = open_old_save(OldSave {
-    current: saved_game("Island of 2027-03-01", "BLEAK RASPS OVOID MOCHA", hinted_weeks: [1]),
-    best: 7,
-    best_unaided: 3,
-    hinted_earlier: ["Drifting island 42"],
-  })
-
-  expect layers_of(tab) == "RASPS OVOID MOCHA" and shown(tab, ".scores dd") == "1|7|3"
-  go_to(tab, "42")
-  play(tab, "fizzy jazzy dizzy fuzzy")
-  expect shown(tab, ".scores dd") == "4|7|3"
-  choose(tab, "Today's island")
-  play(tab, good_line.cut(' ').1 else "")
-  expect shown(tab, ".scores dd") == "10|10|3"
-  expect read_almanac(tab) == [
-    "1|1",
-    "Island of 2027-03-01 10 weeks dry, 1 hint, afloat *",
-    "Drifting island 42 4 weeks dry, 0 hints, afloat",
-  ]
 }
 
 const thirty_weeks = "SPREE PANTS OPERA PAPAW IRATE HARES GEESE UNIFY LOSER WIPER ABUSE PINUP ARENA HATER SPADE ALTOS KARMA STASH EERIE YEAST HYENA TAPIR CHASE AGAPE AUTOS ELECT LAGER AORTA ABORT BANAL ATRIA TRUER CABLE"

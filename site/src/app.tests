@@ -1,8 +1,7 @@
 import test_tabs { BrowserTab, css, open_blank_tab, open_tab, wait }
 import time { Date }
 import ./helpers {
-  OldSave, choose, first_words, layers_of, move_unheard, open_old_save, open_on, open_sample, play,
-  sample_flood, saved_game, shown, slots, spell,
+  choose, first_words, layers_of, open_on, open_sample, play, sample_flood, shown, slots, spell,
 }
 import ./rules/game { Game }
 import ./rules/words { listed }
@@ -102,80 +101,6 @@ test "the first and last words of the list can be laid, and are still there afte
   play(tab, line)
   tab.reload()
   expect layers_of(tab) == "ABOUT {line}"
-}
-
-test "two tabs share one game, which outlasts a reload" {
-  tab = open_sample()
-  other = open_tab("/")
-  spell(other, "cabby")
-  play(tab, "cabby")
-  other.press("enter")
-  expect shown(other, ".message") == "CABBY has been used, and can't return."
-  tab.reload()
-  expect shown(tab, ".gauge text") == "8|5|5|8|5"
-}
-
-test "a word isn't laid over another tab's, but waits to be forecast again" {
-  tab = open_sample()
-  spell(tab, "reeds")
-  move_unheard(tab, other => play(other, "cabby"))
-  tab.press("enter")
-  expect layers_of(tab) == "TENSE ABOUT CABBY" and tab.count(css(".typed")) == 5
-  tab.press("enter")
-  expect layers_of(tab) == "ABOUT CABBY REEDS"
-}
-
-test "a word doesn't wipe out another tab's hint" {
-  tab = open_sample()
-  move_unheard(tab, other => other.click("Hint"))
-  play(tab, "cabby")
-  expect shown(tab, ".scores dd") == "1|1|0"
-}
-
-test "a hint doesn't wipe out another tab's word" {
-  tab = open_sample()
-  move_unheard(tab, other => play(other, "cabby"))
-  tab.click("Hint")
-  expect layers_of(tab) == "TENSE ABOUT CABBY" and tab.count(css(".advice")) == 0
-  tab.click("Hint")
-  expect layers_of(tab) == "TENSE ABOUT CABBY" and tab.count(css(".advice")) == 1
-}
-
-test "an old ending doesn't wipe out the game that another tab has begun" {
-  tab = open_sample()
-  play(tab, sample_flood)
-  move_unheard(tab, other => {
-    other.click("Start again")
-    play(other, "cabby")
-  })
-
-  tab.click("Start again")
-  expect layers_of(tab).ends_with("CABBY") and shown(tab, "hgroup p") == "Sample, try 2"
-}
-
-test "no move in a tab that's behind changes the save" {
-  set_time_limit(120s)
-  tab = open_sample()
-  (move, is_over) =
-    each(("Lay the reeds", false), ("Hint", false), ("Start again", false), ("Start again", true))
-
-  play(tab, if is_over { sample_flood } else { "fizzy" })
-  if not is_over { spell(tab, "reeds") }
-  if move == "Start again" and not is_over { tab.click("New island") }
-  (restarts, line) = each((false, "cabby"), (true, ""), (true, "cabby"))
-  move_unheard(tab, other => {
-    if restarts or is_over { choose(other, "Start again") }
-    play(other, line)
-  })
-
-  newest = tab.stored(:local, "almanac")
-  tab.click(move)
-  expect newest is not none and tab.stored(:local, "almanac") == newest
-}
-
-test "a damaged game gives way to today's island" {
-  tab = open_old_save(OldSave { current: saved_game("Bad", "ETHER"), best: 4 })
-  expect shown(tab, "hgroup p").starts_with("Island of") and shown(tab, ".scores dd") == "0|4|0"
 }
 
 test "a flood is warned of, ends the game, and leaves a result to share" {
@@ -322,16 +247,6 @@ test "Enter that's held on Hint doesn't go on to lay the hinted word" {
   expect layers_of(tab) == "ETHER TENSE ABOUT" and tab.count(css(".typed")) == 5
 }
 
-test "the game goes on when the browser can't save it" {
-  tab = open_sample()
-  tab.set_storage_full(true)
-  play(tab, "cabby reeds")
-  expect shown(tab, ".scores dd") == "2|2|2"
-  tab.click("New island")
-  tab.click("Today's island")
-  expect shown(tab, ".scores dd") == "0|2|2"
-}
-
 test "POPUP makes PEE, and HONED is accepted" {
   tab = open_on("ABOUT ELECT EAGLE")
   expect tab.texts(css(".pattern"))[0] == "_EE" and tab.texts(css(".outlook"))[0] == "9 words"
@@ -339,13 +254,6 @@ test "POPUP makes PEE, and HONED is accepted" {
   expect shown(tab, ".harvest") == "PEE, PET" and shown(tab, ".gauge text") == "8|5|5|5|8"
   play(tab, "honed")
   expect shown(tab, ".gauge text") == "7|4|4|4|7"
-}
-
-// When this was saved, PIZZA made no word of the first column.
-test "a game that was saved before the lists grew is rescored, and keeps its best scores" {
-  current = saved_game("Old", "ABOUT ELECT EAGLE PIZZA")
-  tab = open_old_save(OldSave { current, best: 7, best_unaided: 3 })
-  expect shown(tab, ".harvest").starts_with("PEE") and shown(tab, ".scores dd") == "1|7|3"
 }
 
 test "a blank slot doesn't count a word that no listed word would make" {

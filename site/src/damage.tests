@@ -1,7 +1,8 @@
-// What's left of the almanac when one of its games has been edited by hand.
+// What's left of a save that has been damaged, as by an edit by hand.
 import test_tabs { css, open_tab }
 import ./helpers {
-  choose, edit_save, go_to, good_line, layers_of, play, poor_line, read_almanac, shown,
+  OldSave, ask_for_hint, choose, edit_save, go_to, good_line, hint_line, layers_of, open_old_save,
+  play, play_to_flood, poor_line, read_almanac, saved_game, shown,
 }
 
 with test_tabs
@@ -50,4 +51,36 @@ test "a first try that's set aside takes its feather with it" {
   expect tab.count(css(".feather-note.earned")) == 0
   row = if has_second { "set aside 2 tries, 1 week at most" } else { "1 week dry, 0 hints, afloat" }
   expect read_almanac(tab) == ["0|0", "Island of 2027-03-01 {row}"]
+}
+
+test "a hint's line outlasts damage to another island's game" {
+  tab = open_tab("/")
+  choose(tab, "A random island")
+  play(tab, "cabby")
+  choose(tab, "Today's island")
+  ask_for_hint(tab, "fl")
+  edit_save(tab, `"CABBY"`, `"CAB"`)
+  expect shown(tab, ".advice") == hint_line("FLORA", 1)
+}
+
+test "an old save's damaged game gives way to today's island" {
+  tab = open_old_save(OldSave { current: saved_game("Bad", "ETHER"), best: 4 })
+  expect shown(tab, "hgroup p").starts_with("Island of") and shown(tab, ".scores dd") == "0|4|0"
+}
+
+test "an old save's hint counts against its island even when its game is set aside" {
+  current = saved_game("Island of 2027-03-01", "ETHER TENSE ZZZZZ", hinted_weeks: [1])
+  tab = open_old_save(OldSave { current, best: 0, best_unaided: 0 })
+  first_move = each("a word", "a hint", "another island")
+  if first_move == "a hint" {
+    tab.click("Hint")
+    tab.click("Clear")
+  } else if first_move == "another island" {
+    choose(tab, "A random island")
+    choose(tab, "Today's island")
+  }
+
+  hints = if first_move == "a hint" { "1 hint" } else { "0 hints" }
+  expect play_to_flood(tab).ends_with(" dry, with {hints}, after hints on an earlier try")
+  expect shown(tab, ".scores dd").ends_with("|0")
 }

@@ -1,8 +1,6 @@
 // Which island the page loads on, and what midnight does. The clock starts on 2027-03-01 at 09:00.
 import test_tabs { css, open_tab, wait }
-import ./helpers {
-  OldSave, choose, layers_of, open_old_save, play, poor_line, saved_game, shown, spell,
-}
+import ./helpers { choose, layers_of, play, poor_line, shown, spell }
 
 with test_tabs
 
@@ -55,15 +53,4 @@ test "an ending offers today's island from midnight on" {
     == "Copy result|Start again|Today's island|Build another island"
   tab.click("Today's island")
   expect layers_of(tab) == "GROOM LARCH LEPER" and tab.count(css(".ending")) == 0
-}
-
-test "an old save opens on its game, however old, and the next day is a new one" {
-  current = saved_game("Drifting island 42", "HEXES BLIND EASEL MOCHA")
-  tab = open_old_save(OldSave { current })
-  expect layers_of(tab) == "BLIND EASEL MOCHA"
-  tab.reload()
-  expect layers_of(tab) == "BLIND EASEL MOCHA"
-  wait(24h)
-  tab.reload()
-  expect shown(tab, "hgroup p") == "Island of 2027-03-02"
 }

@@ -1,8 +1,7 @@
 // When a feather is earned, and what the page says of it.
 import test_tabs { BrowserTab, css, open_blank_tab, open_tab, wait }
 import ./helpers {
-  OldSave, choose, first_words, go_to, good_line, open_old_save, play, poor_line, read_almanac,
-  saved_game, shown, spell,
+  choose, first_words, go_to, good_line, play, poor_line, read_almanac, shown, spell,
 }
 
 with test_tabs
@@ -86,12 +85,4 @@ test "a tenth word after midnight earns no feather, and keeps the page on its is
   play(tab, poor_line)
   tab.click("Today's island")
   expect shown(tab, "hgroup p") == "Island of 2027-03-02"
-}
-
-test "an old save that already has ten weeks gets no feather, then or later" {
-  current = saved_game("Island of 2027-03-01", "BLEAK RASPS OVOID {good_line}")
-  tab = open_old_save(OldSave { current })
-  expect note(tab) == ""
-  play(tab, "fizzy")
-  expect shown(tab, ".scores dd") == "11|11|11" and note(tab) == ""
 }

@@ -162,6 +162,15 @@ pub fn copy_result(tab: BrowserTab) -> List<Text> {
   (tab.copied() else "").lines().map(line => "{line}")
 }
 
+// Floods whichever island the tab is on, and returns the ending's heading. The copied result has to
+// end its second line with that.
+pub fn play_to_flood(tab: BrowserTab) -> Text {
+  play(tab, "{sample_flood} jiffy puffy huffy")
+  outcome = shown(tab, ".ending h2")
+  expect copy_result(tab)[1] == "{shown(tab, "hgroup p")}: {outcome}"
+  outcome
+}
+
 // The word that Hint has put in the slots, and its line, for the most endangered column.
 pub fn expect_hint(tab: BrowserTab, word: Str, column: Int) {
   expect slots(tab) == word and shown(tab, ".advice") == hint_line(word, column)

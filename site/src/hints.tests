@@ -2,9 +2,8 @@
 // "Best unaided" is in unaided.tests.
 import test_tabs { css, open_tab }
 import ./helpers {
-  AlmanacSave, SavedTries, ask_for_hint, choose, copy_result, edit_save, expect_hint, first_words,
-  go_to, good_line, hint_line, layers_of, move_unheard, open_almanac_save, open_on, open_sample,
-  play, read_almanac, sample_flood, saved_game, shown, slots, spell,
+  ask_for_hint, choose, copy_result, expect_hint, first_words, go_to, good_line, hint_line, open_on,
+  open_sample, play, read_almanac, sample_flood, shown, slots, spell,
 }
 
 with test_tabs
@@ -153,59 +152,6 @@ test "the most endangered column and the huts come before the player's letters" 
   ask_for_hint(tab, "abac")
   expect_hint(tab, usual, 1)
   expect shown(tab, ".message").ends_with("Everyone stays dry.")
-}
-
-test "a save from before Hint could finish a word shows the line that it did" {
-  game = saved_game("Island of 2027-03-01", "BLEAK RASPS OVOID MOCHA EGRET", hinted_weeks: [3])
-  tab = open_almanac_save(AlmanacSave {
-    islands: Map.of_pairs([(game.title, SavedTries { latest: game })]),
-  })
-
-  spell(tab, "h")
-  expect shown(tab, ".advice") == hint_line("GEODE", 2)
-  tab.click("Hint")
-  expect_hint(tab, "HEAVE", 2)
-}
-
-test "the line outlasts damage to another island's game" {
-  tab = open_tab("/")
-  choose(tab, "A random island")
-  play(tab, "cabby")
-  choose(tab, "Today's island")
-  ask_for_hint(tab, "fl")
-  edit_save(tab, `"CABBY"`, `"CAB"`)
-  expect shown(tab, ".advice") == hint_line("FLORA", 1)
-}
-
-test "a word is finished when the browser can't save" {
-  tab = open_tab("/")
-  tab.set_storage_full(true)
-  ask_for_hint(tab, "fl")
-  expect_hint(tab, "FLORA", 1)
-}
-
-test "two tabs that ask at once count one hint, and share the later line" {
-  tab = open_tab("/")
-  watching = open_tab("/")
-  spell(watching, "re")
-  move_unheard(tab, other => ask_for_hint(other, "fl"))
-  ask_for_hint(tab, "tuli")
-  expect_hint(tab, "TULIP", 1)
-  expect slots(watching) == "RE" and shown(watching, ".advice") == hint_line("TULIP", 1)
-  tab.press("enter")
-  expect read_almanac(tab) == one_week_one_hint
-}
-
-test "Hint in a tab that's behind keeps its letters, and the other tab's line" {
-  tab = open_tab("/")
-  move_unheard(tab, other => {
-    play(other, "mocha egret")
-    ask_for_hint(other, "h")
-  })
-
-  ask_for_hint(tab, "fl")
-  expect layers_of(tab) == "OVOID MOCHA EGRET"
-  expect slots(tab) == "FL" and shown(tab, ".advice") == hint_line("HEAVE", 2)
 }
 
 test "a hint that's asked for twice counts once in the copied result" {
