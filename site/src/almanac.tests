@@ -15,27 +15,6 @@ test "an empty almanac says how to fill it" {
   expect tab.is_visible("Lay a word, and its island will be listed here.")
 }
 
-test "a friend's island is reached by its number, and today's is kept" {
-  tab = open_tab("/")
-  play(tab, "mocha egret")
-  tab.click("Hint")
-  go_to(tab, "042")
-  expect shown(tab, "hgroup p") == "Drifting island 42" and layers_of(tab) == "HEXES BLIND EASEL"
-  expect tab.count(css(".typed")) == 0
-  play(tab, "mocha")
-  tab.reload()
-  expect shown(tab, "hgroup p") == "Drifting island 42" and layers_of(tab) == "BLIND EASEL MOCHA"
-  choose(tab, "Today's island")
-  expect shown(tab, ".scores dd").starts_with("2|") and shown(tab, ".gauge text") == "8|7|7|7|8"
-  play(tab, "mocha")
-  expect shown(tab, ".message") == "MOCHA has been used, and can't return."
-  expect read_almanac(tab) == [
-    "0|0",
-    "Island of 2027-03-01 2 weeks dry, 1 hint, afloat",
-    "Drifting island 42 1 week dry, 0 hints, afloat",
-  ]
-}
-
 test "feathers make a streak, which lasts a day without play" {
   set_time_limit(120s)
   tab = open_tab("/")

@@ -1,8 +1,38 @@
 // Which island the page loads on, and what midnight does. The clock starts on 2027-03-01 at 09:00.
-import test_tabs { css, open_tab, wait }
+import test_tabs { BrowserTab, css, open_blank_tab, open_tab, wait }
+import time { Date }
 import ./helpers { choose, layers_of, play, poor_line, shown, spell }
+import ./rules/game { Game }
+import ./rules/words { listed }
 
 with test_tabs
+
+fn shows_island_of(tab: BrowserTab, day: Str) -> Bool {
+  date = Date.parse(day) else panic("not a date")
+  shown(tab, "hgroup p") == "Island of {day}"
+    and layers_of(tab) == Game.daily(date, listed).laid.join(" ")
+}
+
+test "today's island goes by the player's own date, whoever they are" {
+  tab = open_tab("/")
+  expect shows_island_of(tab, "2027-03-01")
+  expect shows_island_of(open_tab("/", browser: "friend"), "2027-03-01")
+  behind = open_blank_tab(browser: "traveler")
+  behind.set_time_zone("Pacific/Honolulu")
+  behind.visit("/")
+  expect shows_island_of(behind, "2027-02-28")
+}
+
+test "the next day loads its own island, and offers it on a page that was left open" {
+  tab = open_tab("/")
+  play(tab, "fizzy")
+  stale = open_tab("/", browser: "left open overnight")
+  wait(24h)
+  tab.reload()
+  expect shows_island_of(tab, "2027-03-02") and shows_island_of(stale, "2027-03-01")
+  choose(stale, "Today's island")
+  expect shows_island_of(stale, "2027-03-02")
+}
 
 test "the page loads on the last island just if something was done today" {
   tab = open_tab("/")

@@ -1,8 +1,47 @@
-// Where the focus goes, and what that does to Enter and to the page's scrolling.
+// Typing, where the focus goes, and what that does to Enter and to the page's scrolling.
 import test_tabs { BrowserTab, css, open_tab }
 import ./helpers { good_line, layers_of, open_sample, play, sample_flood, shown, slots, spell }
 
 with test_tabs
+
+fn click_keys(tab: BrowserTab, word: Str) {
+  for letter in word.chars { tab.click("{letter}") }
+}
+
+fn hold_enter(tab: BrowserTab, repeats: Int) {
+  tab.key_down("enter")
+  for _ in 0..repeats { tab.key_repeat("enter") }
+  tab.key_up("enter")
+}
+
+test "Backspace erases one letter, and the browser's shortcuts type none" {
+  tab = open_sample()
+  spell(tab, "cab")
+  tab.press("backspace")
+  for key in ["ctrl+e", "alt+e", "meta+e", "7", "left"] { tab.press(key) }
+  expect slots(tab) == "CA"
+}
+
+test "Enter lays a clicked word, but on a focused button it only presses that" {
+  tab = open_sample()
+  click_keys(tab, "CABBY")
+  tab.press("enter")
+  spell(tab, "reeds")
+  tab.press_in("How to play", "enter")
+  expect tab.is_visible("Keep everyone dry")
+  tab.press("backspace")
+  tab.press("escape")
+  expect shown(tab, ".scores dd") == "1|1|1" and tab.count(css(".typed")) == 5
+}
+
+test "Enter lays a clicked word on an island that has just been built" {
+  tab = open_sample()
+  play(tab, sample_flood)
+  tab.click("Build another island")
+  click_keys(tab, "CABBY")
+  tab.press("enter")
+  expect layers_of(tab).ends_with("CABBY")
+}
 
 type Detour =
   | nothing
@@ -59,11 +98,7 @@ test "Enter lays a word that was typed or clicked, whichever buttons came before
     if by_mouse { tab.click(label) } else { tab.press_in(label, "enter") }
   })
 
-  if each(true, false) {
-    spell(tab, "cabby")
-  } else {
-    for letter in "CABBY".chars { tab.click("{letter}") }
-  }
+  if each(true, false) { spell(tab, "cabby") } else { click_keys(tab, "CABBY") }
 
   tab.press("enter")
   expect layers_of(tab).ends_with("CABBY") and tab.count(css("dialog")) == 0
@@ -84,6 +119,13 @@ test "no button of the keyboard scrolls the page from under a finger, in any sha
   }
 }
 
+test "Enter that's held on Hint doesn't go on to lay the hinted word" {
+  tab = open_sample()
+  tab.focus("Hint")
+  hold_enter(tab, 1)
+  expect layers_of(tab) == "ETHER TENSE ABOUT" and tab.count(css(".typed")) == 5
+}
+
 test "holding Enter lays a word only where one press would, wherever the focus is" {
   set_time_limit(120s)
   tab = open_sample()
@@ -91,9 +133,7 @@ test "holding Enter lays a word only where one press would, wherever the focus i
   target =
     each("How to play", "Almanac", "New island", "Q", "Erase", "Hint", "Clear", "Lay the reeds", "")
   if target != "" { tab.focus(target) }
-  tab.key_down("enter")
-  for _ in 0..each(0..4) { tab.key_repeat("enter") }
-  tab.key_up("enter")
+  hold_enter(tab, each(0..4))
   tab.reload()
   lays = target == "Lay the reeds" or target == ""
   expect layers_of(tab) == if lays { "TENSE ABOUT CABBY" } else { "ETHER TENSE ABOUT" }
@@ -123,9 +163,7 @@ test "an Enter that's held to close a dialog lays nothing, and the next one does
   spell(tab, "mocha")
   tab.click("How to play")
   tab.focus("Back to the lake")
-  tab.key_down("enter")
-  for _ in 0..3 { tab.key_repeat("enter") }
-  tab.key_up("enter")
+  hold_enter(tab, 3)
   expect tab.count(css("dialog")) == 0 and shown(tab, ".scores dd") == "0|0|0"
   expect slots(tab) == "MOCHA"
   tab.press("enter")
@@ -140,9 +178,7 @@ fn leave_dialog(tab: BrowserTab, way_out: WayOut) {
     :button => tab.click(button)
     :held_enter => {
       tab.focus(button)
-      tab.key_down("enter")
-      for _ in 0..3 { tab.key_repeat("enter") }
-      tab.key_up("enter")
+      hold_enter(tab, 3)
     }
     :space => tab.press_in(button, "space")
     :escape => tab.press("escape")

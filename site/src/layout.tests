@@ -181,6 +181,23 @@ test "the longest ending has all of its buttons in view in every common window" 
   }
 }
 
+test "the page fits a phone, and the keys hold still as messages change" {
+  tab = open_sample()
+  tab.resize(360, 740)
+  before = tab.bounding_box("Q")
+  tab.click("Hint")
+  expect tab.bounding_box("Q") == before
+  expect not tab.overflows_horizontally(css("html"))
+}
+
+test "a hint can be read on a phone that's held sideways" {
+  tab = open_sample()
+  tab.resize(740, 360)
+  tab.click("Hint")
+  advice = tab.bounding_box(css(".advice"))
+  expect advice.y >= 0.0 and advice.y + advice.height <= 360.0
+}
+
 const warning = "Your changes couldn't be saved on this device."
 
 test "play goes on under the warning that a move wasn't saved" {

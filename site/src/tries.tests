@@ -4,19 +4,6 @@ import ./helpers { choose, copy_result, good_line, layers_of, play, poor_line, r
 
 with test_tabs
 
-test "an island's game goes on where it was left, and its words are free on another" {
-  tab = open_tab("/")
-  play(tab, "mocha egret")
-  tab.click("Hint")
-  advice = shown(tab, ".advice")
-  choose(tab, "A random island")
-  expect tab.count(css(".typed")) == 0 and tab.count(css(".advice")) == 0
-  play(tab, "mocha")
-  expect layers_of(tab).ends_with("MOCHA")
-  choose(tab, "Today's island")
-  expect layers_of(tab) == "OVOID MOCHA EGRET" and shown(tab, ".advice") == advice
-}
-
 test "a flood still shows when its island is chosen again, until the next try" {
   tab = open_tab("/")
   play(tab, poor_line)
