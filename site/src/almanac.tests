@@ -62,6 +62,19 @@ test "the field refuses with a reason, and changes nothing" {
   expect shown(tab, "hgroup p") == "Island of 2027-03-01" and tab.stored(:local, "almanac") is none
 }
 
+test "the field's reason and its mark go as soon as the entry changes" {
+  tab = open_tab("/")
+  field = "Go to a date or a number"
+  go_to(tab, "0")
+  expect shown(tab, "#refusal") == "Drifting islands are numbered from 1 to 99999."
+  expect tab.attribute(field, "aria-invalid") == "true"
+  tab.press("7")
+  expect tab.value(field) == "07" and shown(tab, "#refusal") == ""
+  expect tab.attribute(field, "aria-invalid") == "false"
+  tab.press("enter")
+  expect shown(tab, "hgroup p") == "Drifting island 7"
+}
+
 test "the rows are in order, and lead to their islands" {
   tab = open_tab("/")
   for entry in ["42", "2027-02-28", "7", "2027-03-01"] {

@@ -1,9 +1,20 @@
 // Laying a word. Every other subject has a file of its own, which README.md lists.
 import test_tabs { css, open_tab }
-import ./helpers { layers_of, open_on, open_sample, play, shown, spell }
+import ./helpers { go_to, layers_of, open_on, open_sample, play, shown, spell }
 import ./rules/words { listed }
 
 with test_tabs
+
+test "README.md's example goes as it says" {
+  tab = open_tab("/")
+  go_to(tab, "42")
+  expect layers_of(tab) == "HEXES BLIND EASEL"
+  spell(tab, "hippo")
+  expect shown(tab, ".message") == "HIPPO makes PSI, PEN, OLD. Everyone stays dry."
+  tab.press("enter")
+  expect layers_of(tab) == "BLIND EASEL HIPPO" and shown(tab, ".gauge text") == "5|5|8|8|8"
+  expect shown(tab, ".scores dd") == "1|1|1"
+}
 
 test "a word is forecast, and then laid as forecast" {
   tab = open_sample()

@@ -1,8 +1,8 @@
 // What's left of a save that has been damaged, as by an edit by hand.
-import test_tabs { css, open_tab }
+import test_tabs { BrowserTab, css, open_tab }
 import ./helpers {
-  OldSave, ask_for_hint, choose, edit_save, go_to, good_line, hint_line, layers_of, open_old_save,
-  play, play_to_flood, poor_line, read_almanac, saved_game, shown,
+  OldSave, ask_for_hint, choose, edit_save, go_to, good_line, hint_line, layers_of, notices,
+  open_old_save, play, play_to_flood, poor_line, read_almanac, saved_game, shown, store_old_save,
 }
 
 with test_tabs
@@ -83,4 +83,30 @@ test "an old save's hint counts against its island even when its game is set asi
   hints = if first_move == "a hint" { "1 hint" } else { "0 hints" }
   expect play_to_flood(tab).ends_with(" dry, with {hints}, after hints on an earlier try")
   expect shown(tab, ".scores dd").ends_with("|0")
+}
+
+// Lays a word, and then cuts the end off the save, so that none of it can be read.
+fn open_with_save_cut_short() -> BrowserTab {
+  tab = open_tab("/")
+  play(tab, "mocha")
+  save = tab.stored(:local, "almanac") else panic("nothing is saved")
+  tab.store(:local, "almanac", save[..save.size - 9])
+  tab
+}
+
+test "a save that can't be read looks like a first visit" {
+  tab = open_with_save_cut_short()
+  tab.reload()
+  expect shown(tab, "hgroup p") == "Island of 2027-03-01" and layers_of(tab) == "BLEAK RASPS OVOID"
+  expect shown(tab, ".scores dd") == "0|0|0" and tab.count(css(notices)) == 0
+}
+
+test "a save that can't be read gives way to an old save" {
+  tab = open_with_save_cut_short()
+  current = saved_game("Drifting island 42", "HEXES BLIND EASEL MOCHA")
+  store_old_save(tab, OldSave { current, best: 7, best_unaided: 3 })
+  tab.reload()
+  expect shown(tab, "hgroup p") == "Drifting island 42" and layers_of(tab) == "BLIND EASEL MOCHA"
+  expect shown(tab, ".scores dd") == "1|7|3"
+  expect read_almanac(tab) == ["0|0", "Drifting island 42 1 week dry, 0 hints, afloat"]
 }

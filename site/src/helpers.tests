@@ -129,6 +129,9 @@ pub fn edit_save(tab: BrowserTab, was: Str, now: Str) {
 
 // Questions
 
+// The selector for every warning and toast.
+pub const notices = "#notices [role=alert], .toast"
+
 pub fn shown(tab: BrowserTab, selector: Str) -> Text { tab.texts(css(selector)).join("|") }
 
 // The letters in the slots.

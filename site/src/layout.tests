@@ -2,8 +2,8 @@
 import test_tabs { BoundingBox, BrowserTab, css, open_tab }
 import time { Date }
 import ./helpers {
-  OldSave, choose, go_to, good_line, layers_of, open_old_save, open_on, open_phone, open_sample,
-  play, poor_line, saved_game, shown, spell,
+  OldSave, choose, go_to, good_line, layers_of, notices, open_old_save, open_on, open_phone,
+  open_sample, play, poor_line, saved_game, shown, spell,
 }
 import ./rules/game { Game }
 import ./rules/hint
@@ -224,7 +224,7 @@ test "the notice that the result was copied covers none of the ending's buttons"
 
 // Stet draws its notices and its toasts as popovers, so this would find a new kind too.
 fn expect_notices_clear(tab: BrowserTab, count: Int, needed: Str) {
-  expect tab.count(css("#notices [role=alert], .toast")) == count
+  expect tab.count(css(notices)) == count
   for (width, height) in windows {
     tab.resize(width, height)
     lists = tab.bounding_boxes(css("[popover]:has(button)"))

@@ -1,8 +1,15 @@
 // The logbook, the ending and the copied result.
-import test_tabs { css }
+import test_tabs { css, open_tab }
 import ./helpers { first_words, open_sample, play, sample_flood, shown, spell }
 
 with test_tabs
+
+test "the logbook says that it's empty until a word is laid" {
+  tab = open_tab("/")
+  expect shown(tab, ".logbook p") == "None yet. Each word can be used only once."
+  play(tab, "fizzy jazzy dizzy")
+  expect not tab.has_text(css(".logbook"), "None yet")
+}
 
 test "the logbook lists the newest week first" {
   tab = open_sample()

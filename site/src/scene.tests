@@ -1,5 +1,5 @@
 // The picture: its columns, huts, gauges and slots.
-import test_tabs { BrowserTab, css }
+import test_tabs { BrowserTab, css, open_tab }
 import ./helpers { open_on, open_sample, play, shown, spell }
 
 with test_tabs
@@ -30,6 +30,20 @@ test "an arrow is on the side that its hut would slide to, and points that way" 
   spell(tab, "delta")
   expect shown(tab, ":nth-child(3 of .hut) > .heading") == "←"
   expect tab.attribute(css(".heading"), "x") == "-42"
+}
+
+test "a gauge is marked as low at 2, and not at 3" {
+  tab = open_tab("/")
+  play(tab, "fizzy jazzy dizzy")
+  expect shown(tab, ".gauge text") == "6|3|3|6|3" and tab.count(css(".low")) == 0
+  play(tab, "fuzzy")
+  expect shown(tab, ".gauge text") == "5|2|2|5|2" and shown(tab, ".low text") == "2|2|2"
+}
+
+test "only the first blank slot is marked as next" {
+  tab = open_tab("/")
+  spell(tab, "ca")
+  expect shown(tab, ".pattern") == "_OS|_IP|_DS" and shown(tab, ".next + .pattern") == "_OS"
 }
 
 test "a blank slot doesn't count a word that no listed word would make" {

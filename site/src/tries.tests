@@ -1,5 +1,5 @@
 // Starting an island again.
-import test_tabs { css, open_tab }
+import test_tabs { BrowserTab, css, open_tab }
 import ./helpers { choose, copy_result, good_line, layers_of, play, poor_line, read_almanac, shown }
 
 with test_tabs
@@ -57,4 +57,33 @@ test "a try that's left afloat is given up, and its hint still counts" {
   expect shown(tab, ".scores dd") == "5|5|1"
   expect read_almanac(tab)
     == ["0|0", "Island of 2027-03-01 1 week dry, 1 hint, given up 2 tries, 5 weeks at most"]
+}
+
+const gives_up = "If you start again, you give up this try, and begin the next from week 1."
+const loses_feather = "Only this first try can earn the feather."
+
+// What "New island" says below its first paragraph.
+fn warnings(tab: BrowserTab) -> List<Text> {
+  tab.click("New island")
+  said = tab.texts(css("dialog p"))
+  tab.click("Stay here")
+  said[1..]
+}
+
+test "New island says what starting again would cost" {
+  tab = open_tab("/")
+  expect warnings(tab) == []
+  play(tab, "mocha")
+  expect warnings(tab) == [gives_up, loses_feather]
+  choose(tab, "Start again")
+  play(tab, "mocha")
+  expect warnings(tab) == [gives_up]
+}
+
+test "after a flood, New island offers Start again with no warning" {
+  tab = open_tab("/")
+  play(tab, poor_line)
+  expect warnings(tab) == []
+  tab.click("New island")
+  expect tab.is_visible(css("dialog button", text: "Start again"))
 }
