@@ -1,4 +1,5 @@
 // Which island the page loads on, and what midnight does. The clock starts on 2027-03-01 at 09:00.
+import clock { FakeClock }
 import test_tabs { BrowserTab, css, open_blank_tab, open_tab, wait }
 import time { Date }
 import ./helpers { choose, layers_of, play, poor_line, shown, spell }
@@ -83,4 +84,62 @@ test "an ending offers today's island from midnight on" {
     == "Copy result|Start again|Today's island|Build another island"
   tab.click("Today's island")
   expect layers_of(tab) == "GROOM LARCH LEPER" and tab.count(css(".ending")) == 0
+}
+
+// A device that has slept wakes on a new date before the page's timer has run. A test can't hold a
+// timer back, so it goes to Liberia in 1971, whose midnight fell at 00:44:30 UTC. The timer runs on
+// the whole minute, and is half a minute late for that.
+fn open_before_late_midnight() -> BrowserTab {
+  start = time.parse("1971-03-02T00:44:05Z") else panic("not a moment")
+  with Clock = FakeClock { ms: start.ms() } {
+    tab = open_blank_tab()
+    tab.set_time_zone("Africa/Monrovia")
+    tab.visit("/")
+    tab
+  }
+}
+
+test "a tenth word after midnight earns no feather, even if the page's timer is late" {
+  set_time_limit(120s)
+  tab = open_before_late_midnight()
+  for _ in 0..9 {
+    tab.click("Hint")
+    tab.press("enter")
+  }
+
+  tab.click("Hint")
+  is_late = each(false, true)
+  if is_late { wait(30s) }
+  expect shown(tab, ".feather-note") == "Feather in 1 more week"
+  tab.press("enter")
+  expect shown(tab, ".scores dd") == "10|10|0"
+  expect shown(tab, ".feather-note") == if is_late { "" } else { "Feather earned" }
+}
+
+test "every move notices a new date that the page's timer is late for" {
+  set_time_limit(120s)
+  tab = open_before_late_midnight()
+  play(tab, "mocha")
+  wait(30s)
+  expect shown(tab, ".feather-note") == "Feather in 9 more weeks"
+  move = each("a word", "a hint", "Start again", "Today's island", "A random island")
+  match move {
+    "a word" => play(tab, "egret")
+    "a hint" => tab.click("Hint")
+    else => choose(tab, move)
+  }
+
+  title = shown(tab, "hgroup p")
+  expect (title == "Island of 1971-03-02") == (move == "Today's island")
+
+  // If the move had been noted under yesterday's date, the page would load today's island.
+  tab.reload()
+  expect shown(tab, "hgroup p") == title
+}
+
+test "the almanac notices a new date that the page's timer is late for" {
+  tab = open_before_late_midnight()
+  wait(30s)
+  tab.click("Almanac")
+  expect tab.attribute("Go to a date or a number", "placeholder") == "1971-03-02 or 42"
 }
