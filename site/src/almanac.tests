@@ -2,7 +2,7 @@
 import test_tabs { css, open_tab, wait }
 import time { Date }
 import ./helpers {
-  AlmanacSave, SavedTries, choose, go_to, good_line, layers_of, open_almanac_save, play,
+  AlmanacSave, SavedTries, choose, go_to, good_line, is_in_view, layers_of, open_almanac_save, play,
   read_almanac, saved_game, shown, slots, spell,
 }
 
@@ -121,9 +121,7 @@ test "a thousand islands are kept, and the almanac still fits a phone" {
     }
 
     for target in ["Go to a date or a number", "Go", "Back to the lake", css("dialog")] {
-      box = tab.bounding_box(target)
-      expect box.x >= 0.0 and box.x + box.width <= 375.0
-      expect box.y >= 0.0 and box.y + box.height <= 667.0
+      expect is_in_view(tab.bounding_box(target), 375, 667)
     }
 
     expect not tab.overflows_horizontally(css("html, dialog, .islands"))

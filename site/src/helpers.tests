@@ -1,7 +1,7 @@
 // Steps and questions that the page tests share. A test's clock starts on 2027-03-01 at 09:00 UTC,
 // so with nothing saved the page opens on BLEAK, RASPS and OVOID.
 import json { Json }
-import test_tabs { BrowserTab, css, open_blank_tab }
+import test_tabs { BoundingBox, BrowserTab, css, open_blank_tab }
 
 // The poor line floods the islands of 2027-02-28 and 2027-03-01 in week 6. The good one keeps the
 // second of those dry for ten weeks.
@@ -172,6 +172,13 @@ pub fn play_to_flood(tab: BrowserTab) -> Text {
   outcome = shown(tab, ".ending h2")
   expect copy_result(tab)[1] == "{shown(tab, "hgroup p")}: {outcome}"
   outcome
+}
+
+pub fn is_in_view(box: BoundingBox, width: Int, height: Int) -> Bool {
+  box.x >= 0.0
+    and box.y >= 0.0
+    and box.x + box.width <= F64(width)
+    and box.y + box.height <= F64(height)
 }
 
 // The word that Hint has put in the slots, and its line, for the most endangered column.

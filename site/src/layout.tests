@@ -1,9 +1,9 @@
-// What fits in the window, and whether the lines under the slots can be read.
-import test_tabs { BoundingBox, BrowserTab, css, open_tab }
+// What fits in the window, and where the notices lie.
+import test_tabs { BrowserTab, css, open_tab }
 import time { Date }
 import ./helpers {
-  OldSave, choose, go_to, good_line, layers_of, notices, open_old_save, open_on, open_phone,
-  open_sample, play, poor_line, saved_game, shown, spell,
+  OldSave, choose, go_to, good_line, is_in_view, layers_of, notices, open_old_save, open_on,
+  open_phone, open_sample, play, poor_line, saved_game, shown, spell,
 }
 import ./rules/game { Game }
 import ./rules/hint
@@ -14,19 +14,34 @@ with test_tabs
 
 const styles: Str = embed "../style.css"
 
-fn is_in_view(box: BoundingBox, width: Int, height: Int) -> Bool {
-  box.x >= 0.0
-    and box.y >= 0.0
-    and box.x + box.width <= F64(width)
-    and box.y + box.height <= F64(height)
+// What browsers leave of common phones, tablets and laptops.
+const windows: List<(Int, Int)> = [
+  (360, 650), (375, 667), (390, 664), (414, 719), (360, 740), (412, 839),
+  (768, 950), (1024, 690), (1280, 630), (1366, 650), (1536, 730), (1920, 950),
+]
+
+// This is what it means for the page to fit: all that's needed to play is in view, and can be read.
+// A click scrolls its button into view, so it also checks that the page is still at its top.
+fn expect_fits(tab: BrowserTab, width: Int, height: Int) {
+  tab.resize(width, height)
+  expect tab.bounding_box(css(".masthead")).y == 0.0
+  expect not tab.overflows_horizontally(css("html, .feather-note, .scores, .scores *"))
+  expect tab.bounding_boxes(css(".below button")).all(box => is_in_view(box, width, height))
+  if tab.count(css(".ending")) == 0 {
+    expect shown(tab, ".controls .actions button") == "Hint|Clear|Lay the reeds"
+    expect_readable_lines(tab)
+  }
+
+  expect tab.bounding_boxes(css(".scores dd")).all(score => score.height >= 20.0)
+  parts = tab.bounding_boxes(css("h1, hgroup p, .feather-note, .scores div, .tools button"))
+  for index, part in parts {
+    expect is_in_view(part, width, height)
+    expect not parts[..index].any(other => other.overlaps(part))
+  }
 }
 
-// A click scrolls its button into view, so this also checks that the page is still at its top.
-fn expect_buttons_in_view(tab: BrowserTab, width: Int, height: Int) {
-  expect tab.bounding_box(css(".masthead")).y == 0.0
-  for label in ["Hint", "Clear", "Lay the reeds"] {
-    expect is_in_view(tab.bounding_box(label), width, height)
-  }
+fn expect_fits_every_window(tab: BrowserTab) {
+  for (width, height) in windows { expect_fits(tab, width, height) }
 }
 
 // A test can't ask for a font's size. So this scales the style sheet's as the scene is scaled, and
@@ -44,62 +59,17 @@ fn expect_readable_lines(tab: BrowserTab) {
   }
 }
 
-test "the buttons are in view on a laptop and on a phone, before and after a hint" {
-  (width, height) = each((1366, 650), (375, 667))
+test "a first week fits each common window, blank, typed or hinted, and its keys hold still" {
+  set_time_limit(120s)
+  (width, height) = each(windows)
   tab = open_sample()
-  tab.resize(width, height)
-  expect_buttons_in_view(tab, width, height)
-  tab.click("Hint")
-  expect_buttons_in_view(tab, width, height)
-}
-
-test "a hundred hinted weeks leave a phone's buttons in view, also after a reload" {
-  set_time_limit(5m)
-  tab = open_phone(360, 740)
-  for _ in 0..100 {
-    tab.tap("Hint")
-    tab.tap("Lay the reeds")
-  }
-
-  expect layers_of(tab).ends_with("HASPS") and shown(tab, ".scores dd") == "100|100|0"
-  expect_buttons_in_view(tab, 360, 740)
-  tab.reload()
-  for (width, height) in [(360, 740), (390, 664), (360, 650)] {
-    tab.resize(width, height)
-    expect_buttons_in_view(tab, width, height)
-  }
-}
-
-test "the lines under the slots can be read on a phone, blank or typed" {
-  tab = open_sample()
-  tab.resize(375, 667)
-  expect_readable_lines(tab)
+  expect_fits(tab, width, height)
+  key = tab.bounding_box("Q")
   spell(tab, "cabby")
-  expect_readable_lines(tab)
-}
-
-// What browsers leave of common phones, tablets and laptops.
-const windows: List<(Int, Int)> = [
-  (360, 650), (375, 667), (390, 664), (414, 719), (360, 740), (412, 839),
-  (768, 950), (1024, 690), (1280, 630), (1366, 650), (1536, 730), (1920, 950),
-]
-
-// All that's needed to play is in view and can be read, in every common window.
-fn expect_page_fits(tab: BrowserTab) {
-  for (width, height) in windows {
-    tab.resize(width, height)
-    expect tab.bounding_box(css(".masthead")).y == 0.0
-    expect not tab.overflows_horizontally(css("html, .feather-note, .scores, .scores *"))
-    expect tab.bounding_boxes(css(".below button")).all(box => is_in_view(box, width, height))
-    if tab.count(css(".ending")) == 0 { expect_readable_lines(tab) }
-
-    expect tab.bounding_boxes(css(".scores dd")).all(score => score.height >= 20.0)
-    parts = tab.bounding_boxes(css("h1, hgroup p, .feather-note, .scores div, .tools button"))
-    for index, part in parts {
-      expect is_in_view(part, width, height)
-      expect not parts[..index].any(other => other.overlaps(part))
-    }
-  }
+  expect_fits(tab, width, height)
+  tab.click("Hint")
+  expect_fits(tab, width, height)
+  expect tab.bounding_box("Q") == key
 }
 
 test "the page fits every common window, with the longest messages" {
@@ -110,7 +80,7 @@ test "the page fits every common window, with the longest messages" {
   play(tab, "clean")
   for step in ["", "Hint", "Clear"] {
     if step != "" { tab.click(step) }
-    expect_page_fits(tab)
+    expect_fits_every_window(tab)
   }
 }
 
@@ -122,8 +92,24 @@ test "the page fits every common window, beside a feather's note or a try's numb
   for step in ["the countdown", "the feather", "a second try"] {
     if step == "the feather" { play(tab, good_line) }
     if step == "a second try" { choose(tab, "Start again") }
-    expect_page_fits(tab)
+    expect_fits_every_window(tab)
   }
+}
+
+// These make WWW, WMM beside WMM, and HMM beside HMM in bold.
+test "the page fits every common window, with the widest letters under the slots" {
+  set_time_limit(120s)
+  (words, typed) = each(
+    ("ETHER TENSE ABOUT", ""),
+    ("ABOUT SWAMP SWAMI", "wwwww"),
+    ("ABOUT COMMA MUMMY", "wwwww"),
+    ("ABOUT COMMA MUMMY", "hhhhh"),
+  )
+
+  tab = open_on(words)
+  expect layers_of(tab) == words
+  spell(tab, typed)
+  expect_fits_every_window(tab)
 }
 
 // The island of 2027-03-01, after a hint has been laid in each of these weeks.
@@ -137,12 +123,18 @@ fn after_hints(weeks: Int) -> Island {
   home
 }
 
+// The ending is longest after hints on an earlier try, and has a fourth button off today's island.
+fn expect_longest_ending_fits(tab: BrowserTab) {
+  expect tab.count(css(".ending button")) == 4
+  expect shown(tab, ".ending h2").ends_with("after hints on an earlier try")
+  expect_fits_every_window(tab)
+}
+
 test "the page and its longest ending fit every common window, with scores of any length" {
   set_time_limit(120s)
   weeks = each(1, 10, 100, 1000)
   var home = after_hints(weeks)
 
-  // The ending is longest for a retry, and has a fourth button if it's not today's island.
   title = "Island of 2027-02-28"
   current =
     saved_game(title, home.used.join(" "), hinted_weeks: List.filled_by(weeks, at => at + 1))
@@ -150,7 +142,7 @@ test "the page and its longest ending fit every common window, with scores of an
   tab = open_old_save(save, has_touch: each(false, true))
   tab.click("Hint")
   expect shown(tab, ".scores dd") == "{weeks}|{weeks}|{weeks}"
-  expect_page_fits(tab)
+  expect_fits_every_window(tab)
 
   tab.click("Clear")
   while home.raft.is_dry() {
@@ -160,43 +152,61 @@ test "the page and its longest ending fit every common window, with scores of an
     play(tab, worst)
   }
 
-  expect tab.count(css(".ending button")) == 4
-  expect shown(tab, ".ending h2").ends_with("after hints on an earlier try")
-  expect_page_fits(tab)
+  expect_longest_ending_fits(tab)
+
+  // The next try floods too, with its number beside the title.
+  tab.click("Start again")
+  play(tab, poor_line)
+  expect shown(tab, "hgroup p") == "{title}, try 2"
+  expect_longest_ending_fits(tab)
 }
 
-test "the longest ending has all of its buttons in view in every common window" {
+test "the page fits a phone through a hundred weeks of taps, and after a reload" {
+  set_time_limit(5m)
+  tab = open_phone(360, 740)
+  for _ in 0..100 {
+    tab.tap("Hint")
+    tab.tap("Lay the reeds")
+  }
+
+  expect layers_of(tab).ends_with("HASPS") and shown(tab, ".scores dd") == "100|100|0"
+  expect_fits(tab, 360, 740)
+  tab.reload()
+  for (width, height) in [(360, 740), (390, 664), (360, 650)] { expect_fits(tab, width, height) }
+}
+
+// The lake's height allows for a masthead of two rows on a phone, and one in a wider window (see
+// `--rest` in style.css). A row that wrapped would push the buttons out of view. The common windows
+// leave gaps, so this tries the widths between them too.
+test "the masthead never wraps into the keyboard's room" {
   set_time_limit(120s)
   tab = open_tab("/")
-  go_to(tab, "2027-02-28")
-  play(tab, "fizzy")
-  tab.click("Hint")
-  choose(tab, "Start again")
-  play(tab, poor_line)
-  for (width, height) in windows {
-    tab.resize(width, height)
-    expect tab.bounding_box(css(".masthead")).y == 0.0
-    boxes = tab.bounding_boxes(css(".ending button"))
-    expect boxes.size == 4 and boxes.all(box => box.y + box.height <= F64(height))
+  for (widths, height) in [([330, 340, 360, 390, 540], 95.0), ([660, 700, 820, 900, 970], 69.0)] {
+    for width in widths {
+      tab.resize(width, 650)
+      expect tab.bounding_box(css(".masthead")).height <= height
+    }
   }
-}
-
-test "the page fits a phone, and the keys hold still as messages change" {
-  tab = open_sample()
-  tab.resize(360, 740)
-  before = tab.bounding_box("Q")
-  tab.click("Hint")
-  expect tab.bounding_box("Q") == before
-  expect not tab.overflows_horizontally(css("html"))
 }
 
 test "a hint can be read on a phone that's held sideways" {
   tab = open_sample()
   tab.resize(740, 360)
   tab.click("Hint")
-  advice = tab.bounding_box(css(".advice"))
-  expect advice.y >= 0.0 and advice.y + advice.height <= 360.0
+  expect is_in_view(tab.bounding_box(css(".advice")), 740, 360)
 }
+
+test "How to play opens at its top on a phone, and explains feathers and tries" {
+  tab = open_sample()
+  tab.resize(360, 650)
+  tab.click("How to play")
+  expect tab.bounding_box(css("dialog h2")).y >= tab.bounding_box(css("dialog")).y
+  expect is_in_view(tab.bounding_box("Back to the lake"), 360, 650)
+  expect tab.has_text(css("dialog"), "for 10 weeks, before midnight, and you earn a feather")
+  expect tab.has_text(css("dialog"), "Start again begins the island's next try")
+}
+
+// Notices
 
 const warning = "Your changes couldn't be saved on this device."
 
@@ -211,7 +221,7 @@ test "play goes on under the warning that a move wasn't saved" {
   }
 
   expect shown(tab, ".scores dd") == "2|2|2"
-  expect_buttons_in_view(tab, 375, 667)
+  expect_fits(tab, 375, 667)
 }
 
 test "the notice that the result was copied covers none of the ending's buttons" {
@@ -251,7 +261,7 @@ test "notices are in view and cover nothing that's needed, in every common windo
   tab.set_storage_full(true)
   tab.click("Hint")
   expect_notices_clear(tab, 1, needed)
-  expect_page_fits(tab)
+  expect_fits_every_window(tab)
 
   // The almanac's rows make it as tall as a phone.
   for opener in ["How to play", "Almanac", "New island"] {
@@ -270,46 +280,4 @@ test "notices are in view and cover nothing that's needed, in every common windo
   // The toasts outlast the ending.
   tab.click("Start again")
   expect_notices_clear(tab, 4, needed)
-}
-
-test "How to play opens at its top on a phone, and explains feathers and tries" {
-  tab = open_sample()
-  tab.resize(360, 650)
-  tab.click("How to play")
-  expect tab.bounding_box(css("dialog h2")).y >= tab.bounding_box(css("dialog")).y
-  way_out = tab.bounding_box("Back to the lake")
-  expect way_out.y + way_out.height <= 650.0
-  expect tab.has_text(css("dialog"), "for 10 weeks, before midnight, and you earn a feather")
-  expect tab.has_text(css("dialog"), "Start again begins the island's next try")
-}
-
-// These heights were measured before the masthead had a third button.
-test "the masthead takes no more lines than it did, at any width" {
-  set_time_limit(120s)
-  tab = open_tab("/")
-  for (widths, height) in [([330, 340, 360, 390, 540], 95.0), ([660, 700, 820, 900, 970], 69.0)] {
-    for width in widths {
-      tab.resize(width, 650)
-      expect tab.bounding_box(css(".masthead")).height <= height
-    }
-  }
-}
-
-// These make WWW, WMM beside WMM, and HMM beside HMM in bold.
-test "the lines under the slots can be read in every common window, with the widest letters" {
-  set_time_limit(120s)
-  (words, typed) = each(
-    ("ETHER TENSE ABOUT", ""),
-    ("ABOUT SWAMP SWAMI", "wwwww"),
-    ("ABOUT COMMA MUMMY", "wwwww"),
-    ("ABOUT COMMA MUMMY", "hhhhh"),
-  )
-
-  tab = open_on(words)
-  expect layers_of(tab) == words
-  spell(tab, typed)
-  for (width, height) in windows {
-    tab.resize(width, height)
-    expect_readable_lines(tab)
-  }
 }
