@@ -88,10 +88,7 @@ task follow_the_date {
 
 // The island of a save from before the almanac, until the page has saved anything of its own.
 fn carried_over() -> Text? {
-  if @saved.found is not none { return none }
-  game = try @old_save.value.current
-  if game.replay(listed) is none { return none }
-  game.title
+  if @saved.found is none { @old_save.value.island(listed) } else { none }
 }
 
 // Opening on an old save's game counts as choosing it, so that tomorrow is a new day.

@@ -6,6 +6,9 @@ import ./island { Island, layer_count, raft_of }
 import ./place { Place }
 import ./words { Word }
 
+// These are parts, and not modules, since they need the private fields of Progress.
+part progress_saves, progress_specs
+
 pub const feather_weeks = 10
 
 // An island's games. `earlier` has those that were left by starting again, oldest first.
@@ -22,7 +25,7 @@ pub fn Tries.first(self) -> Game {
   @earlier.first() else @latest
 }
 
-// Other files can't write these fields, so a score changes only by the functions here.
+// Other modules can't write these fields, so a score changes only by the moves here.
 pub type Progress {
   // An island is known by its title.
   pub readonly islands: Map<Text, Tries> = Map(),
@@ -60,133 +63,6 @@ pub type Progress {
 
 // The old save's `current` is read by OldSave.
 pub Progress is Json { removed = ["current"] }
-
-// All that was kept before there was an almanac.
-pub data OldSave {
-  current: Game? = none,
-  best: Int = 0,
-  best_unaided: Int = 0,
-  hinted_earlier: List<Text> = [],
-}
-
-pub OldSave is Json
-
-// The old save's game becomes its island's first try.
-pub fn Progress.new(save: OldSave = OldSave {}) -> Progress {
-  claim result.best == save.best and result.best_unaided == save.best_unaided
-  claim result.hinted_earlier == save.hinted_earlier
-  claim every title: Text {
-    result.islands.get(title)
-      == if save.current is some(game) and game.title == title {
-        some(Tries { latest: game })
-      } else {
-        none
-      }
-  }
-
-  var islands = Map<Text, Tries>()
-  if save.current is some(game) { islands[game.title] = Tries { latest: game } }
-  Progress {
-    islands,
-    best: save.best,
-    best_unaided: save.best_unaided,
-    hinted_earlier: save.hinted_earlier,
-  }
-}
-
-// A save with each game as it was written, whatever its words.
-data LooseGame { laid: List<Text> = [], hinted_weeks: List<Int> = [], hint_letters: Text? = none }
-
-data LooseTries {
-  earlier: List<json.RawJson> = [],
-  latest: json.RawJson? = none,
-  earned_feather: Bool = false,
-}
-
-data LooseSave {
-  islands: Map<Text, LooseTries> = Map(),
-  last: Text? = none,
-  last_day: Date? = none,
-  best: Int = 0,
-  best_unaided: Int = 0,
-  hinted_earlier: List<Text> = [],
-}
-
-LooseSave is Json
-LooseGame is Json
-
-// One game that can't be read mustn't cost the rest, so it's read as an illegal one, with no words.
-pub fn Progress.read(text: Str) -> Progress? {
-  if json.try_decode<Progress>(text) is some(whole) { return whole }
-  LooseSave { islands: loose, last, last_day, best, best_unaided, hinted_earlier } =
-    try json.try_decode<LooseSave>(text)
-  var islands = Map<Text, Tries>()
-  for title, tries in loose {
-    islands[title] = Tries {
-      earlier: tries.earlier.map(game => read_game(title, game.text())),
-      latest: read_game(title, tries.latest?.text() else ""),
-      earned_feather: tries.earned_feather,
-    }
-  }
-
-  Progress { islands, last, last_day, best, best_unaided, hinted_earlier }
-}
-
-fn read_game(title: Str, text: Str) -> Game {
-  loose = json.try_decode<LooseGame>(text) else LooseGame {}
-  words = loose.laid.filter_map(word => Word.of(word))
-  laid: List<Word> = if words.size == loose.laid.size { words } else { [] }
-  Game { title, laid, hinted_weeks: loose.hinted_weeks, hint_letters: loose.hint_letters }
-}
-
-// Whether a hint has been asked for on the island with this title.
-spec fn Progress.has_had_hint(self, title: Str) -> Bool {
-  @hinted_earlier.has(title)
-    or (@islands.get(title) is some(tries) and not tries.latest.hinted_weeks.is_empty())
-}
-
-spec fn Progress.has_same_island(self, was: Progress, title: Str) -> Bool {
-  @islands.get(title) == was.islands.get(title)
-    and @hinted_earlier.has(title) == was.hinted_earlier.has(title)
-}
-
-// The island is marked as having had hints on an earlier try just if it had had any in `was`.
-spec fn Progress.starts_after(self, was: Progress, title: Str) -> Bool {
-  @hinted_earlier.has(title) == was.has_had_hint(title)
-}
-
-// A move in `game` goes on with the same try. If that stood in for the saved one, it begins now.
-spec fn Progress.goes_on_from(self, was: Progress, game: Game) -> Bool {
-  @earlier_tries(game.title) == was.earlier_tries(game.title)
-    and if was.islands.get(game.title)?.latest == game {
-      @hinted_earlier == was.hinted_earlier
-    } else {
-      @starts_after(was, game.title)
-    }
-}
-
-spec fn Progress.earlier_tries(self, title: Str) -> [Game] {
-  if @islands.get(title) is some(tries) { tries.earlier } else { [] }
-}
-
-// The island has a feather, and the game that earned it isn't about to be set aside for `game`.
-spec fn Progress.keeps_feather(self, game: Game) -> Bool {
-  @islands.get(game.title) is some(tries)
-    and tries.earned_feather
-    and (tries.latest == game or not tries.earlier.is_empty())
-}
-
-// Each first try that had been left or had flooded in `was` has the same words, hints and feather.
-spec fn Progress.keeps_first_tries(self, was: Progress, listed: [Word]) -> Bool {
-  every title, before in was.islands {
-    laid = before.latest.laid
-    if not before.earlier.is_empty() or (is_legal(laid, listed) and not raft_of(laid).is_dry()) {
-      @islands.get(title) is some(after)
-        and after.first() == before.first()
-        and after.earned_feather == before.earned_feather
-    }
-  }
-}
 
 // A game's hints outlast it, whether the player starts again or it's set aside as illegal.
 fn remember_hints(edit hinted_earlier: List<Text>, left: Game) {
@@ -262,10 +138,6 @@ pub fn Progress.weeks_to_feather(self, title: Str, home: Island, today: Date) ->
   feather_weeks - home.dry_weeks
 }
 
-spec fn Progress.is_feather_try(self, title: Str, today: Date) -> Bool {
-  title == "Island of {today}" and @earlier_tries(title).is_empty()
-}
-
 // The island that the page loads on.
 pub fn Progress.first_title(self, today: Date) -> Text {
   claim result
@@ -273,10 +145,6 @@ pub fn Progress.first_title(self, today: Date) -> Text {
 
   if @last_day == today and @last is some(title) { return title }
   Place.daily(today).title()
-}
-
-spec fn Progress.was_last_on(self, title: Str, day: Date) -> Bool {
-  @last == title and @last_day == day
 }
 
 pub fn Progress.visit(edit self, title: Str, today: Date) {
@@ -321,12 +189,6 @@ pub fn Progress.start_again(
   @islands[seen.title].earlier.push(left)
   @visit(seen.title, today)
   true
-}
-
-pub spec fn score_of(laid: [Word]) -> Int {
-  require laid.size >= 3
-
-  laid.size - 3 - (if raft_of(laid).is_dry() { 0 } else { 1 })
 }
 
 // If another tab has laid a word since the game was `seen`, or started again, the forecast that the
