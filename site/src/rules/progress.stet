@@ -64,24 +64,7 @@ pub type Progress {
 // The old save's `current` is read by OldSave.
 pub Progress is Json { removed = ["current"] }
 
-// A game's hints outlast it, whether the player starts again or it's set aside as illegal.
-fn remember_hints(edit hinted_earlier: List<Text>, left: Game) {
-  if not left.hinted_weeks.is_empty() and not hinted_earlier.has(left.title) {
-    hinted_earlier.push(left.title)
-  }
-}
-
-// Saves `next` as its island's latest try. If the game that it came `from` isn't the saved one, it
-// stood in for that, which is now set aside.
-fn Progress.keep(edit self, from: Game, take next: Game) {
-  edit tries = @islands.get_or_insert(next.title, Tries { latest: from })
-  if tries.latest != from {
-    remember_hints(edit @hinted_earlier, tries.latest)
-    if tries.earlier.is_empty() { tries.earned_feather = false }
-  }
-
-  tries.latest = next
-}
+// Questions
 
 // The game to play on the island of `fallback`: its latest try, whenever that's legal.
 pub fn Progress.resumed(self, fallback: Game, listed: [Word]) -> Game {
@@ -147,6 +130,8 @@ pub fn Progress.first_title(self, today: Date) -> Text {
   Place.daily(today).title()
 }
 
+// Moves
+
 pub fn Progress.visit(edit self, title: Str, today: Date) {
   claim identical(self, Progress { ..old self, last: title, last_day: today })
 
@@ -184,7 +169,8 @@ pub fn Progress.start_again(
 
   left = @resumed(seen, listed)
   if left.laid != seen.laid or not left.has_begun() { return false }
-  @keep(left, opening)
+  @set_aside_for(left)
+  @save_latest(opening)
   remember_hints(edit @hinted_earlier, left)
   @islands[seen.title].earlier.push(left)
   @visit(seen.title, today)
@@ -226,7 +212,8 @@ pub fn Progress.lay(edit self, seen: Game, word: Word, today: Date, listed: [Wor
   if from.laid != seen.laid { return false }
   next = Game { ..from, laid: from.laid + [word], hint_letters: none }
   score = next.replay(listed)?.dry_weeks else return false
-  @keep(from, next)
+  @set_aside_for(from)
+  @save_latest(next)
 
   // An eleventh word that floods leaves the score at ten too.
   is_tenth = from.week() == feather_weeks and score == feather_weeks
@@ -273,6 +260,27 @@ pub fn Progress.note_hint(edit self, seen: Game, typed: Str, today: Date, listed
   @visit(seen.title, today)
   var next = Game { ..from, hint_letters: if typed.is_empty() { none } else { typed } }
   if not from.is_hinted() { next.hinted_weeks.push(from.week()) }
-  @keep(from, next)
+  @set_aside_for(from)
+  @save_latest(next)
   true
+}
+
+// A game's hints outlast it, whether the player starts again or it's set aside as illegal.
+fn remember_hints(edit hinted_earlier: List<Text>, left: Game) {
+  if not left.hinted_weeks.is_empty() and not hinted_earlier.has(left.title) {
+    hinted_earlier.push(left.title)
+  }
+}
+
+// If `playing` isn't its island's latest try, it stands in for one that isn't legal. That try's
+// hints still count once it's set aside, and if it was the first, its feather goes.
+fn Progress.set_aside_for(edit self, playing: Game) {
+  if edit @islands.get(playing.title) is some(tries) and tries.latest != playing {
+    remember_hints(edit @hinted_earlier, tries.latest)
+    if tries.earlier.is_empty() { tries.earned_feather = false }
+  }
+}
+
+fn Progress.save_latest(edit self, game: Game) {
+  @islands.get_or_insert(game.title, Tries { latest: game }).latest = game
 }
