@@ -66,7 +66,7 @@ view Page() {
         forecast={session.forecast}
         word_counts={session.word_counts}
       />
-      if session.has_just_earned { <FallingFeather/> }
+      if session.is_cheering { <FallingFeather/> }
     </div>
     <div class="below" on.keydown={keep_enter(event)}>
       if session.home.raft.is_dry() { <Controls/> } else { <Ending/> }

@@ -1,6 +1,5 @@
 // The weeks so far, and how the game ended.
 import widgets/toasts
-import ./controls { words_made }
 import ./rules/floor { Column, columns }
 import ./rules/island { Raft }
 import ./session
@@ -8,8 +7,9 @@ import ./session
 fn outcome() -> Text {
   weeks = session.home.dry_weeks.with_noun("week", "weeks")
   hints = session.playing.hinted_weeks.size.with_noun("hint", "hints")
-  is_retry = session.progress.hinted_earlier.has(session.playing.title)
-  "{weeks} dry, with {hints}" + (if is_retry { ", after hints on an earlier try" } else { "" })
+  had_earlier_hints = session.progress.hinted_earlier.has(session.playing.title)
+  "{weeks} dry, with {hints}"
+    + (if had_earlier_hints { ", after hints on an earlier try" } else { "" })
 }
 
 fn square(raft: Raft, column: Column) -> Text {
@@ -66,7 +66,7 @@ pub view Logbook() {
               </b>
             }
           </span>
-          <span class="harvest">{words_made(week.raft)}</span>
+          <span class="harvest">{week.raft.words_made()}</span>
         </li>
       }
     </ol>

@@ -2,7 +2,7 @@
 import icons { Icon }
 import widgets/dialog
 import ./almanac { Almanac }
-import ./controls { focus_page }
+import ./focus { focus_page }
 import ./rules/floor { full_buoyancy, lift, sag }
 import ./rules/progress { feather_weeks }
 import ./session

@@ -21,13 +21,6 @@ pub var today = date_now()
 
 // Each tab has its own island, and this is how that opens.
 var opening: Game = first_opening()
-pub var draft: List<Letter> = []
-
-// Whether the player has just tried to lay a word that isn't finished.
-pub var was_too_short = false
-
-// Whether the word that this tab has just laid was the tenth of its try.
-var has_laid_tenth = false
 
 pub live playing: Game = @progress.resumed(@opening, listed)
 live try_number = @progress.try_number(@opening.title)
@@ -37,8 +30,17 @@ pub live home = @playing.replay(listed) else panic("only a legal game is resumed
 pub live has_feather = @progress.has_feather(@opening.title, listed)
 pub live weeks_to_feather: Int? = @progress.weeks_to_feather(@opening.title, @home, @today)
 
-// This follows the game, since another tab can end the week or the try.
-pub live has_just_earned =
+// The letters in the slots.
+pub var draft: List<Letter> = []
+
+// Whether the player has tried to lay the draft as it now is, with fewer than five letters.
+pub var was_too_short = false
+
+// Whether this tab has laid the tenth word of a try, and hasn't dismissed the cheer since.
+var has_laid_tenth = false
+
+// The cheer for a feather. It follows the game, since another tab can end the week or the try.
+pub live is_cheering =
   @has_laid_tenth and @has_feather and @try_number == 1 and @playing.week() == feather_weeks + 1
 
 pub live typed: Text = @draft.map(letter => "{Char(letter)}").join("")
@@ -117,29 +119,34 @@ pub fn start_again() {
   if @saved.change(it => it.start_again(seen, fresh, day, listed)) { clear() }
 }
 
+fn set_draft(take letters: List<Letter>) {
+  @draft = letters
+  @was_too_short = false
+}
+
 pub fn add_letter(letter: Letter) {
-  if @home.raft.is_dry() and @draft.size < word_size { @draft.push(letter) }
-  @was_too_short = false
+  has_room = @home.raft.is_dry() and @draft.size < word_size
+  set_draft(if has_room { @draft + [letter] } else { @draft })
 }
 
-pub fn erase() {
-  _ = @draft.pop()
-  @was_too_short = false
-}
+pub fn erase() { set_draft(@draft[..max(@draft.size - 1, 0)]) }
 
+// Empties the slots and dismisses the cheer, so that the line is the usual one.
 pub fn clear() {
-  @draft.clear()
+  set_draft([])
   @has_laid_tenth = false
-  @was_too_short = false
 }
 
 pub fn lay() {
-  @was_too_short = @finished is none
+  word = @finished else {
+    @was_too_short = true
+    return
+  }
+
   if @refusal is not none { return }
-  word = @finished else return
   (seen, day) = (@playing, check_date())
   if not @saved.change(it => it.lay(seen, word, day, listed)) { return }
-  clear()
+  set_draft([])
   @has_laid_tenth = seen.week() == feather_weeks
 }
 
@@ -147,5 +154,5 @@ pub fn ask_for_hint() {
   (seen, begun, day) = (@playing, @typed, check_date())
   if not @saved.change(it => it.note_hint(seen, begun, day, listed)) { return }
   clear()
-  @draft = (@advice?.word else begun).bytes.map(byte => Letter(byte))
+  set_draft((@advice?.word else begun).bytes.map(byte => Letter(byte)))
 }

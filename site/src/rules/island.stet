@@ -23,6 +23,13 @@ pub fn Raft.upright(self, column: Column) -> Upright {
   Upright { top: @layers[0][column], middle: @layers[1][column], bottom: @layers[2][column] }
 }
 
+// The columns that read as words, such as "CAT, BUS".
+pub fn Raft.words_made(self) -> Text {
+  made = columns.map(column => @upright(column)).filter(upright => upright.is_word())
+  if made.is_empty() { return "no words" }
+  made.map(upright => upright.text()).join(", ")
+}
+
 pub fn Raft.is_dry(self) -> Bool {
   claim result == not any hut in @huts { @floor[hut] == 0 }
 
