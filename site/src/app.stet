@@ -1,6 +1,7 @@
 import widgets/toasts
 import ./controls { Controls }
 import ./feather { FallingFeather, FeatherNote }
+import ./focus { focus_board, keep_enter }
 import ./logbook { Ending, Logbook }
 import ./menu { Menu }
 import ./rules/almanac
@@ -36,16 +37,11 @@ fn press(event: KeyEvent) {
       if event.key.size != 1 { return }
       letter = Letter.of(event.key.upper_ascii()[0]) else return
       session.add_letter(letter)
-      Window.focus("board")
+      focus_board()
     }
   }
 
   event.prevent_default()
-}
-
-// Enter on a button presses that button, and mustn't lay a word too.
-fn keep_enter(event: KeyEvent) {
-  if event.key == "Enter" { event.stop_propagation() }
 }
 
 view Page() {

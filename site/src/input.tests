@@ -1,6 +1,9 @@
 // Typing, where the focus goes, and what that does to Enter and to the page's scrolling.
 import test_tabs { BrowserTab, css, open_tab }
-import ./helpers { good_line, layers_of, open_sample, play, sample_flood, shown, slots, spell }
+import ./helpers {
+  first_words, good_line, is_in_view, layers_of, open_sample, play, sample_flood, shown, slots,
+  spell,
+}
 
 with test_tabs
 
@@ -102,6 +105,17 @@ test "Enter lays a word that was typed or clicked, whichever buttons came before
 
   tab.press("enter")
   expect layers_of(tab).ends_with("CABBY") and tab.count(css("dialog")) == 0
+}
+
+test "a typed letter takes the focus from a button, and brings the slots into view" {
+  tab = open_sample()
+  play(tab, first_words(sample_flood, 5))
+  tab.resize(740, 360)
+  tab.focus("Hint")
+  tab.scroll_by(css(".logbook"), 0.0, 2000.0)
+  expect tab.bounding_box(css(".next")).y < 0.0
+  spell(tab, "c")
+  expect not tab.is_focused("Hint") and is_in_view(tab.bounding_box(css(".next")), 740, 360)
 }
 
 test "no button of the keyboard scrolls the page from under a finger, in any shape of window" {
