@@ -14,7 +14,7 @@ import ./scene { Scene }
 import ./session
 
 // The rules are proved for any list of words, and these get the whole built-in one.
-claim before Game.daily(_, given) { given == listed }
+claim before Game.daily(_, _, given) { given == listed }
 claim before Game.open(_, _, given) { given == listed }
 claim before Progress.has_feather(_, _, given) { given == listed }
 claim before Progress.opening_of(_, _, given) { given == listed }

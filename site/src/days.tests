@@ -11,7 +11,7 @@ with test_tabs
 fn shows_island_of(tab: BrowserTab, day: Str) -> Bool {
   date = Date.parse(day) else panic("not a date")
   shown(tab, "hgroup p") == "Island of {day}"
-    and layers_of(tab) == Game.daily(date, listed).laid.join(" ")
+    and layers_of(tab) == Game.daily("", date, listed).laid.join(" ")
 }
 
 test "today's island goes by the player's own date, whoever they are" {

@@ -115,7 +115,7 @@ test "the page fits every common window, with the widest letters under the slots
 // The island of 2027-03-01, after a hint has been laid in each of these weeks.
 fn after_hints(weeks: Int) -> Island {
   day = Date.parse("2027-03-01") else panic("not a date")
-  var home = Game.daily(day, listed).replay(listed) else panic("an opening is legal")
+  var home = Game.daily("", day, listed).replay(listed) else panic("an opening is legal")
   for _ in 0..weeks {
     home.lay(hint.advise(home, "", listed)?.word else panic("no hint"), listed)
   }

@@ -100,7 +100,7 @@ task carry_over {
 
 fn first_opening() -> Game {
   title = carried_over() else @progress.first_title(@today)
-  @progress.opening_of(title, listed) else Game.daily(@today, listed)
+  @progress.opening_of(title, listed) else Place.daily(@today).opening(listed)
 }
 
 pub fn go_to(title: Text) {

@@ -27,6 +27,8 @@ fn Lexicon.replay(self, game: Game) -> Island? {
   }
 
   if not game.laid.all(word => @known.has(word)) { return none }
+
+  // Every word is listed, so the game's own can stand in for the list, and are quick to search.
   game.replay(game.laid)
 }
 

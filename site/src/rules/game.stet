@@ -3,7 +3,7 @@ import json { Json }
 import random
 import time { Date }
 import ./floor { columns }
-import ./island { Island, Raft, layer_count, raft_of, stops_at_flood }
+import ./island { Island, Layers, Raft, layer_count, raft_of, stops_at_flood }
 import ./words { Word }
 
 const candidates_per_layer = 250
@@ -20,6 +20,9 @@ pub data Game {
 
 pub Game is Json
 
+// A game lists its words oldest first, and a raft has its newest layer first.
+fn opening_layers(laid: [Word]) -> Layers { [laid[2], laid[1], laid[0]] }
+
 pub fn Game.open(title: Str, seed: Int, listed: [Word]) -> Game {
   claim result.is_fresh(listed) and result.title == title
 
@@ -30,21 +33,27 @@ pub fn Game.open(title: Str, seed: Int, listed: [Word]) -> Game {
 
 // Two seeds can open the same island by chance. So the days take their middle layers in turn from
 // a shuffled list, and no puzzle comes again until every word has had its day.
-pub fn Game.daily(day: Date, listed: [Word]) -> Game {
-  claim result.is_fresh(listed) and result.title == "Island of {day}"
+pub fn Game.daily(title: Str, day: Date, listed: [Word]) -> Game {
+  claim result.is_fresh(listed) and result.title == title
   claim result.laid[1] == shuffled(listed)[day.day_number().floor_mod(listed.size)]
 
   var rng = random.new(day.day_number())
   middle = shuffled(listed)[day.day_number().floor_mod(listed.size)]
-  Game { title: "Island of {day}", laid: opening_around(middle, edit rng, listed) }
+  Game { title, laid: opening_around(middle, edit rng, listed) }
 }
 
 // The days still differ after the first word, whatever it is, when their bottom layers have rotted.
-pub proof fn each_day_has_its_own_puzzle(a: Date, b: Date, word: Word, listed: [Word]) {
+pub proof fn each_day_has_its_own_puzzle(
+  a: Date,
+  b: Date,
+  titles: (Text, Text),
+  word: Word,
+  listed: [Word],
+) {
   require are_distinct(listed)
   require 0 < b.day_number() - a.day_number() < listed.size
-  claim if Game.daily(a, listed) returns earlier {
-    if Game.daily(b, listed) returns later {
+  claim if Game.daily(titles.0, a, listed) returns earlier {
+    if Game.daily(titles.1, b, listed) returns later {
       raft_of(earlier.laid).after(word).layers != raft_of(later.laid).after(word).layers
     }
   }
@@ -67,7 +76,7 @@ fn opening_around(middle: Word, edit rng: random.Rng, listed: [Word]) -> List<Wo
 
   loop {
     laid = draw_around(middle, edit rng, listed)
-    if is_playable(Raft([laid[2], laid[1], laid[0]])) { return laid }
+    if is_playable(Raft(opening_layers(laid))) { return laid }
   }
 }
 
@@ -127,7 +136,7 @@ pub fn Game.replay(self, listed: [Word]) -> Island? {
 
   if @laid.size < layer_count { return none }
   if not @laid[..layer_count].all(word => listed.has(word)) { return none }
-  var rebuilt = try Island.start([@laid[2], @laid[1], @laid[0]])
+  var rebuilt = try Island.start(opening_layers(@laid))
   for word in @laid[layer_count..] {
     rebuilt.lay(word, listed) catch _ { return none }
   }
@@ -154,7 +163,7 @@ pub fn Game.weeks(self) -> List<Week> {
     week.number == index + 1 and week.raft == raft_of(@laid[..index + 4])
   }
 
-  var raft = Raft([@laid[2], @laid[1], @laid[0]])
+  var raft = Raft(opening_layers(@laid))
   var weeks = List<Week>()
   for index, word in @laid[layer_count..] {
     raft = raft.after(word)

@@ -29,7 +29,7 @@ test "the search for an opening ends, whichever word is in the middle" {
 test "no two days in a year and a month have the same puzzle" {
   set_time_limit(120s)
   days = Date { year: 2027, month: 1, day: 1 }.through(Date { year: 2028, month: 1, day: 31 })
-  puzzles = days.map(day => Game.daily(day, listed).laid[1..].join(" "))
+  puzzles = days.map(day => Game.daily("", day, listed).laid[1..].join(" "))
   expect Set.of(puzzles).size == 396
 }
 

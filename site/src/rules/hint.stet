@@ -133,12 +133,10 @@ fn find(island: Island, choices: [Word]) -> Hint? {
     }
   }
 
-  first = most_endangered(island.raft)
-
-  // If `first` is critical, only its answers can keep everyone dry. If it isn't, every word does.
+  // If `worst` is critical, only its answers can keep everyone dry. If it isn't, every word does.
   prove every word in choices {
-    if is_critical(island.raft, first) {
-      if island.raft.after(word).is_dry() { island.raft.after(word).upright(first).is_word() }
+    if is_critical(island.raft, worst) {
+      if island.raft.after(word).is_dry() { island.raft.after(word).upright(worst).is_word() }
     } else {
       island.raft.after(word).is_dry()
     }
@@ -146,7 +144,6 @@ fn find(island: Island, choices: [Word]) -> Hint? {
     critical_columns_decide_floods(island.raft, word)
   }
 
-  if best_word(island, choices, first) is some(word) { return Hint { word, column: first } }
   for column in by_danger(island.raft) {
     if best_word(island, choices, column) is some(word) { return Hint { word, column } }
   }
@@ -155,6 +152,7 @@ fn find(island: Island, choices: [Word]) -> Hint? {
 }
 
 fn by_danger(raft: Raft) -> List<Column> {
+  claim result.first() == most_endangered(raft)
   claim every column: Column { result.has(column) }
   claim every later in 0..result.size {
     every earlier in 0..later { not is_worse(raft, result[later], result[earlier]) }

@@ -32,9 +32,10 @@ pub fn Place.titled(title: Str) -> Place? {
 
 pub fn Place.opening(self, listed: [Word]) -> Game {
   claim result.title == @title()
+  claim if self is :daily(day) { result.title == "Island of {day}" }
 
   match self {
-    :daily(day) => Game.daily(day, listed)
+    :daily(day) => Game.daily(@title(), day, listed)
     :drifting(number) => Game.open(@title(), number, listed)
   }
 }
