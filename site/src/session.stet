@@ -80,7 +80,7 @@ pub fn check_date() -> Date {
   @today
 }
 
-// Midnight falls on a whole minute in every zone. One long sleep would miss a change of the clock.
+// Every zone's midnight is now on a whole minute. One long sleep would miss a change of the clock.
 task follow_the_date {
   loop {
     await sleep(1m - Duration.from_ms(Clock.now().ms().floor_mod(60_000)))
